@@ -1,0 +1,19 @@
+# Notes
+
+## Open questions
+- **Should a derivative have a say in the window?** SPEC.md gives each position one window. Here
+  the value and every requested derivative must all agree with the smaller windows, since a window
+  that's chosen by the value alone flattens the slope on a peak's flank. So asking for a derivative
+  can narrow a window, and change the smoothed value a little.
+- **How few neighbors are too few?** SPEC.md gives no number. Here a position needs `degree + 1`
+  present samples in its neighborhood, and an absent sample also needs one on each side.
+
+## Rules that must always hold
+1. The exact smoothing weights sum to one, and the exact weights of a derivative sum to zero.
+2. A series that's a polynomial of the fitted degree keeps its values and its derivatives, at the
+   ends and beside gaps too.
+3. A window stops growing at the first size that disagrees with the smaller ones, and no sooner.
+4. A position is reported as missing exactly when it has too few present neighbors. No value is
+   made up beyond the data.
+5. Every position gets an answer, and its window lies inside the series and holds that position.
+6. No result is NaN or infinite. Input that can't be smoothed is refused, with the reason.
