@@ -1,0 +1,33 @@
+import peaksmooth { estimate_noise }
+import ./signals { peak, sampled, with_gaps, with_noise }
+
+fn noise_of(samples: [F64?]) -> F64 {
+  estimate_noise(samples) else panic("there are enough samples")
+}
+
+test "the noise is found under a steep curve, with or without gaps" {
+  curve = sampled(10_000, x => 0.5 * x * x - 40.0 * x)
+  expect noise_of(with_gaps(with_noise(curve, 3.0), each(0.0, 0.1, 0.5))).is_near(3.0, 0.15)
+}
+
+test "tall peaks and steps aren't counted as noise" {
+  signal = sampled(10_000, x => 1e4 * (peak(x % 1000.0, 500.0, 2.0) + (x / 1000.0).floor()))
+  expect noise_of(with_noise(signal, 1.0)).is_near(1.0, 0.07)
+}
+
+test "a flat series has no noise at all" {
+  expect estimate_noise(with_gaps(sampled(50, _ => 0.1), 0.3)) == 0.0
+}
+
+test "an estimate takes four samples" {
+  expect estimate_noise([]) is none
+  expect estimate_noise([1.0, none, 2.0, 5.0, none]) is none
+
+  // The third difference is 1, and its weights -1, 3, -3 and 1 have a length of the root of 20.
+  expect noise_of([0.0, 0.0, 0.0, 1.0]).is_near(1.0 / F64(20).sqrt() / 0.67449, 1e-6)
+}
+
+test "samples that can't be measured are refused" {
+  expect estimate_noise([1.0, none, each(F64.nan(), F64.infinity())]) fails :not_finite(2)
+  expect estimate_noise([none, 1e308, -1e308, 1e308, -1e308]) fails :overflow(1)
+}

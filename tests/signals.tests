@@ -1,0 +1,22 @@
+// Series for the tests to share.
+import random
+
+pub fn sampled(size: Size, signal: fn(F64) -> F64) -> List<F64?> {
+  List.filled_by(size, position => some(signal(F64(position))))
+}
+
+// A Gaussian peak of height 1.
+pub fn peak(x: F64, center: F64, width: F64) -> F64 {
+  (-0.5 * ((x - center) / width).powi(2)).exp()
+}
+
+pub fn with_noise(samples: [F64?], deviation: F64, seed: Int = 1) -> List<F64?> {
+  var rng = random.new(seed)
+  samples.map(sample => sample.map(value => value + deviation * rng.normal()))
+}
+
+// Drops each sample with the given probability.
+pub fn with_gaps(samples: [F64?], probability: F64, seed: Int = 2) -> List<F64?> {
+  var rng = random.new(seed)
+  samples.map(sample => if rng.chance(probability) { none } else { sample })
+}
