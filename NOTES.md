@@ -6,7 +6,8 @@
   that's chosen by the value alone flattens the slope on a peak's flank. So asking for a derivative
   can narrow a window, and change the smoothed value a little.
 - **How few neighbors are too few?** SPEC.md gives no number. Here a position needs `degree + 1`
-  present samples in its neighborhood, and an absent sample also needs one on each side.
+  present samples in its neighborhood, which is 7 positions for the default degree. An absent sample
+  also has to be in a gap that has data on both sides, and is at most half as long as that.
 
 ## Rules that must always hold
 1. The exact smoothing weights sum to one, and the exact weights of a derivative sum to zero.

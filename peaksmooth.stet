@@ -5,10 +5,43 @@ pub module
 import ./exact/weights
 import ./problem
 import ./smoothing/noise
+import ./smoothing/options as settings
 import ./smoothing/series { Series }
+import ./smoothing/smoother { Smoother }
+import ./smoothing/window
 
+pub type Options = settings.Options
+pub type Point = smoother.Point
 pub type Problem = problem.Problem
 pub type Weights = weights.Weights
+pub type Window = window.Window
+
+pub type Smoothed {
+  // A point for each sample, or none where there were too few present neighbors.
+  pub readonly points: List<Point?>,
+  orders: List<Size>,
+}
+
+// Smooths a series, in which none stands for an absent sample.
+pub fn smooth(samples: [F64?], options: Options = Options {}) -> Smoothed fails Problem {
+  options.validate()
+  fitter = Smoother.new(Series.new(samples), options)
+  var points = List<Point?>()
+  for position in 0..samples.size { points.push(fitter.point(position)) }
+  Smoothed { points, orders: options.derivatives }
+}
+
+// Returns the smoothed series.
+pub fn Smoothed.values(self) -> List<F64?> { @points.map(point => point?.value) }
+
+// Returns the window that was used at each position.
+pub fn Smoothed.windows(self) -> List<Window?> { @points.map(point => point?.window) }
+
+// Returns a derivative at each position. Its order has to be one that was requested.
+pub fn Smoothed.derivative(self, order: Size) -> List<F64?> {
+  index = @orders.find(order) else panic("this derivative wasn't in Options.derivatives")
+  @points.map(point => point.map(present => present.derivatives[index]))
+}
 
 // Estimates the standard deviation of the noise, which is taken to be independent from sample to
 // sample, and alike all along the series. Returns none if fewer than four samples are present.

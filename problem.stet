@@ -4,6 +4,9 @@ pub type Problem =
   | not_finite(Size)  // The sample at this position is NaN or infinite.
   | overflow(Size)    // A number that's computed near this position doesn't fit in an F64.
   | derivative_above_degree(Size)
+  | even_window(Size)
+  | window_too_small(Size)
+  | bad_spacing
   | too_few_offsets
 
 pub Problem is Shown {
@@ -12,6 +15,9 @@ pub Problem is Shown {
       :not_finite(position) => "sample {position} isn't finite. Pass none for an absent sample"
       :overflow(position) => "a result near position {position} is too large for an F64"
       :derivative_above_degree(order) => "derivative {order} needs a degree of at least {order}"
+      :even_window(size) => "a window's size has to be odd, and {size} isn't"
+      :window_too_small(size) => "a window of {size} needs a degree below {size}"
+      :bad_spacing => "spacing has to be finite and not zero"
       :too_few_offsets => "a fit needs more distinct offsets than its degree"
     }
   }

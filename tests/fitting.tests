@@ -1,0 +1,81 @@
+import peaksmooth { Options, Window, smooth }
+import ./signals { sampled, with_gaps }
+
+fn fixed(size: Size) -> Options { Options { max_window: size } }
+
+fn expect_near(found: [F64?], wanted: [F64?], tolerance: F64) {
+  expect found.size == wanted.size
+  for position, item in found {
+    expect item is some(x) and wanted[position] is some(y) and x.is_near(y, tolerance)
+  }
+}
+
+test "one size of window is the classic filter, ends included" {
+  smoothed = smooth([2.0, 2.0, 5.0, 2.0, 1.0, 0.0, 1.0, 4.0, 9.0], fixed(5))
+  expect_near(smoothed.values(), [1.66, 3.17, 3.54, 2.86, 0.66, 0.17, 1.0, 4.0, 9.0], 0.005)
+  expect smoothed.windows().map(window => window?.start) == [0, 0, 0, 1, 2, 3, 4, 4, 4]
+}
+
+test "a cubic keeps its values and derivatives, at the ends and across gaps" {
+  spacing = each(0.25, -2.0)
+  var samples = sampled(60, i => (i * spacing).powi(3) - 4.0 * i * spacing)
+  complete = copy samples
+  for position in [1, 20, 21, 22, 58] { samples[position] = none }
+  smoothed = smooth(samples, Options { degree: 3, derivatives: [3, 1, 2], spacing, max_window: 21 })
+  expect_near(smoothed.values(), complete, 1e-8)
+  expect_near(smoothed.derivative(1), sampled(60, i => 3.0 * (i * spacing).powi(2) - 4.0), 1e-8)
+  expect_near(smoothed.derivative(2), sampled(60, i => 6.0 * i * spacing), 1e-8)
+  expect_near(smoothed.derivative(3), sampled(60, _ => 6.0), 1e-8)
+}
+
+test "a constant comes back bit for bit, with no slope" {
+  level = each(0.1, 1e15 + 0.5, F64.max_value())
+  smoothed = smooth(with_gaps(sampled(150, _ => level), 0.1), Options { derivatives: [1] })
+  expect smoothed.points.count(point => point is not none) > 140
+  for point in smoothed.points {
+    if point is some(found) { expect found.value == level and found.derivatives == [0.0] }
+  }
+}
+
+// Each character is a position, with # for one that's present.
+fn reported(pattern: Str, options: Options = Options {}) -> Text {
+  samples = pattern.bytes.map(mark => if mark == '#' { some(1.0) } else { none })
+  smooth(samples, options).points.map(point => if point is none { "." } else { "#" }).join("")
+}
+
+test "a short gap is filled, and a long one is left missing" {
+  expect reported("#####...#####") == "#############"
+  expect reported("#####....#####") == "#####....#####"
+  expect reported("#####....#####", Options { neighborhood: 9 }) == "##############"
+}
+
+test "nothing is made up beyond the first and last samples" {
+  expect reported("..#######.") == "..#######."
+}
+
+test "a sample with too few neighbors is missing too" {
+  expect reported("####......#......####") == "####.............####"
+  expect reported(each("##", "#.", "..")) == ".."
+  expect reported("") == ""
+  expect reported("#", Options { degree: 0 }) == "#"
+}
+
+test "a window is never longer than the series" {
+  windows = smooth([1.0, 2.0, 3.0, 4.0], fixed(1_000_000_000_001)).windows()
+  expect windows.all(window => window == Window { start: 0, end: 4 })
+}
+
+test "options that make no sense are refused" {
+  expect smooth([], Options { derivatives: [1, 3] }) fails :derivative_above_degree(3)
+  expect smooth([], Options { spacing: each(0.0, F64.nan(), F64.infinity()) }) fails :bad_spacing
+  expect smooth([], Options { max_window: 10 }) fails :even_window(10)
+  expect smooth([], Options { neighborhood: 4 }) fails :even_window(4)
+  expect smooth([], Options { degree: 5, max_window: 5 }) fails :window_too_small(5)
+  expect smooth([], Options { neighborhood: 1 }) fails :window_too_small(1)
+}
+
+test "a result that isn't finite is refused" {
+  expect smooth([1.0, F64.nan(), 3.0]) fails :not_finite(1)
+  expect smooth([1e308, -1e308, 1e308]) fails :overflow(0)
+  expect smooth([0.0, 1e10, 2e10], Options { derivatives: [1], spacing: 1e-300 }) fails :overflow(0)
+}
