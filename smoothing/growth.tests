@@ -1,0 +1,32 @@
+test "sizes are odd, and run from the smallest to the largest" {
+  expect sizes(1, 101) == [1, 3, 5, 7, 9, 13, 19, 27, 39, 57, 85, 101]
+  expect sizes(21, 23) == [21, 23]
+  expect sizes(5, 5) == [5]
+}
+
+fn trial(intervals: [(F64, F64)]) -> Trial? {
+  estimates = intervals.map(((low, high)) => Estimate { value: (low + high) / 2.0, low, high })
+  Trial { window: Window { start: 0, end: 1 }, estimates }
+}
+
+fn accepted_count(trials: [Trial?]) -> Size { grow(trials.size, step => trials[step]).size }
+
+test "growth stops at the first disagreement, even if a later size agrees again" {
+  expect accepted_count([trial([(0.0, 4.0)]), trial([(5.0, 6.0)]), trial([(1.0, 2.0)])]) == 1
+}
+
+test "a size has to agree with all of the smaller ones, and not just the last" {
+  expect accepted_count([trial([(0.0, 4.0)]), trial([(3.0, 6.0)]), trial([(5.0, 6.0)])]) == 2
+}
+
+test "intervals that touch agree" {
+  expect accepted_count([trial([(0.0, 1.0)]), trial([(1.0, 2.0)]), trial([(1.0, 1.0)])]) == 3
+}
+
+test "a derivative that disagrees stops the growth" {
+  expect accepted_count([trial([(0.0, 4.0), (0.0, 1.0)]), trial([(1.0, 2.0), (2.0, 3.0)])]) == 1
+}
+
+test "a window with too few samples is passed over" {
+  expect accepted_count([none, trial([(0.0, 4.0)]), none, trial([(1.0, 2.0)])]) == 2
+}
