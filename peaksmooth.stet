@@ -19,16 +19,22 @@ pub type Window = window.Window
 pub type Smoothed {
   // A point for each sample, or none where there were too few present neighbors.
   pub readonly points: List<Point?>,
+
+  // The noise's standard deviation, as it was given or estimated. If there were too few samples to
+  // estimate it, it's none, and the series was treated as having no noise.
+  pub readonly noise: F64?,
   orders: List<Size>,
 }
 
 // Smooths a series, in which none stands for an absent sample.
 pub fn smooth(samples: [F64?], options: Options = Options {}) -> Smoothed fails Problem {
   options.validate()
-  fitter = Smoother.new(Series.new(samples), options)
+  series = Series.new(samples)
+  deviation = options.noise else noise.estimate(series)
+  fitter = Smoother.new(series, options, deviation else 0.0)
   var points = List<Point?>()
   for position in 0..samples.size { points.push(fitter.point(position)) }
-  Smoothed { points, orders: options.derivatives }
+  Smoothed { points, noise: deviation, orders: options.derivatives }
 }
 
 // Returns the smoothed series.

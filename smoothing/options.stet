@@ -11,8 +11,17 @@ pub data Options {
   // The step from one sample to the next, which sets the derivatives' units. It may be negative.
   spacing: F64 = 1.0,
 
-  // The size of the largest window, which is odd and above `degree`.
+  // The sizes of the smallest and largest windows, which are odd. The largest is above `degree`.
+  // Making them equal gives the classic filter.
+  min_window: Size = 1,
   max_window: Size = 101,
+
+  // How many standard errors a confidence interval reaches on each side. A lower number keeps more
+  // detail, and more noise.
+  threshold: F64 = 2.0,
+
+  // The standard deviation of the noise. If it's none, it's estimated from the series.
+  noise: F64? = none,
 
   // The size of the window in which a position needs `degree + 1` present samples. A gap that's
   // longer than half of it is never filled. It's odd and above `degree`, and by default it's
@@ -26,11 +35,17 @@ pub fn Options.validate(self) fails Problem {
   }
 
   if not @spacing.is_finite() or @spacing == 0.0 { fail :bad_spacing }
+  if not is_magnitude(@threshold) { fail :bad_threshold }
+  if @noise is some(noise) and not is_magnitude(noise) { fail :bad_noise }
+  if @min_window % 2 == 0 { fail :even_window(@min_window) }
+  if @min_window > @max_window { fail :min_window_above_max }
   for size in [@max_window, @neighborhood_size()] {
     if size % 2 == 0 { fail :even_window(size) }
     if size <= @degree { fail :window_too_small(size) }
   }
 }
+
+fn is_magnitude(x: F64) -> Bool { x.is_finite() and x >= 0.0 }
 
 pub fn Options.neighborhood_size(self) -> Size {
   min(@neighborhood else (2 * @degree + 3), @max_window)

@@ -1,7 +1,7 @@
 import peaksmooth { Options, Window, smooth }
 import ./signals { sampled, with_gaps }
 
-fn fixed(size: Size) -> Options { Options { max_window: size } }
+fn fixed(size: Size) -> Options { Options { min_window: size, max_window: size } }
 
 fn expect_near(found: [F64?], wanted: [F64?], tolerance: F64) {
   expect found.size == wanted.size
@@ -68,6 +68,10 @@ test "a window is never longer than the series" {
 test "options that make no sense are refused" {
   expect smooth([], Options { derivatives: [1, 3] }) fails :derivative_above_degree(3)
   expect smooth([], Options { spacing: each(0.0, F64.nan(), F64.infinity()) }) fails :bad_spacing
+  expect smooth([], Options { threshold: each(-1.0, F64.nan()) }) fails :bad_threshold
+  expect smooth([], Options { noise: each(-1.0, F64.infinity()) }) fails :bad_noise
+  expect smooth([], Options { min_window: 7, max_window: 5 }) fails :min_window_above_max
+  expect smooth([], Options { min_window: 0 }) fails :even_window(0)
   expect smooth([], Options { max_window: 10 }) fails :even_window(10)
   expect smooth([], Options { neighborhood: 4 }) fails :even_window(4)
   expect smooth([], Options { degree: 5, max_window: 5 }) fails :window_too_small(5)

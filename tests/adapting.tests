@@ -1,0 +1,90 @@
+import peaksmooth { Options, Smoothed, smooth }
+import ./signals { peak, sampled, with_gaps, with_noise }
+
+fn at(series: [F64?], position: Size) -> F64 { series[position] else panic("it isn't missing") }
+
+fn window_sizes(smoothed: Smoothed) -> List<Size> {
+  smoothed.windows().filter_map(window => window.map(used => used.size()))
+}
+
+fn rms_error(found: [F64?], wanted: [F64?]) -> F64 {
+  var total = 0.0
+  for position in 0..found.size {
+    total += (at(found, position) - at(wanted, position)).powi(2)
+  }
+
+  (total / F64(found.size)).sqrt()
+}
+
+test "a sharp peak keeps its height, while the quiet stretches are smoothed" {
+  truth = sampled(1000, x => 100.0 * peak(x, 500.0, 2.0))
+  smoothed = smooth(with_noise(truth, 1.0, each(1..=5)))
+  expect at(smoothed.values(), 500).is_near(100.0, 5.0)
+  expect window_sizes(smoothed)[500] <= 9
+  expect window_sizes(smoothed).count(size => size == 101) > 800
+  expect rms_error(smoothed.values()[..400], truth[..400]) < 0.3
+}
+
+test "it beats every single size of window on a mix of peaks" {
+  truth = sampled(1000, x => 50.0 * peak(x, 200.0, 1.5) + 20.0 * peak(x, 600.0, 30.0))
+  samples = with_noise(truth, 1.0)
+  size = 3 + 2 * each(0..20)
+  classic = smooth(samples, Options { min_window: size, max_window: size })
+  expect rms_error(smooth(samples).values(), truth) < 0.7 * rms_error(classic.values(), truth)
+}
+
+test "a step stays sharp, and doesn't ring" {
+  truth = sampled(400, x => if x < 200.0 { 0.0 } else { 100.0 })
+  values = smooth(with_noise(truth, 1.0)).values()
+  for position in 0..400 {
+    expect at(values, position).is_near(at(truth, position), 4.0)
+  }
+}
+
+// The value is unbiased at the middle of this edge in any centered window, so only the slope's
+// interval can stop the window there.
+test "a steep edge keeps its slope" {
+  samples = with_noise(sampled(401, x => 100.0 * ((x - 200.0) / 5.0).tanh()), 0.1)
+  expect at(smooth(samples, Options { derivatives: [1] }).derivative(1), 200).is_near(20.0, 1.0)
+}
+
+test "with no noise, a spike is untouched" {
+  samples = sampled(300, x => if x == 150.0 { 7.3 } else { 0.1 })
+  smoothed = smooth(samples)
+  expect smoothed.noise == 0.0
+  expect smoothed.values() == samples
+}
+
+test "rounding doesn't stop a window from growing over a parabola" {
+  offset = each(0.0, 1e9)
+  samples = with_gaps(sampled(300, x => offset + 0.1 * x * x + 0.7 * x), each(0.0, 0.05))
+  smoothed = smooth(samples, Options { derivatives: [1, 2], noise: 0.0 })
+  expect window_sizes(smoothed).all(size => size == 101)
+}
+
+// The smallest window passes through the sample, and both intervals reach at most two deviations.
+test "by default, no sample is moved by more than four deviations" (
+  readings: List<i16>,
+  noise: u8,
+) {
+  if readings.size < 3 { return }
+  samples = readings.map(reading => some(F64(reading)))
+  values = smooth(samples, Options { noise: F64(noise) }).values()
+  for position, reading in readings {
+    expect at(values, position).is_near(F64(reading), 4.0 * F64(noise) + 1e-9)
+  }
+}
+
+test "the samples' unit doesn't change the windows" {
+  samples = with_noise(sampled(300, x => 30.0 * peak(x, 100.0, 3.0)), 1.0)
+  exponent = each(-900, 900)
+  scaled = samples.map(sample => sample.map(value => value.ldexp(exponent)))
+  expect smooth(scaled).windows() == smooth(samples).windows()
+}
+
+test "the noise that was used is reported" {
+  samples = with_noise(sampled(2000, _ => 0.0), 2.0)
+  expect smooth(samples).noise is some(noise) and noise.is_near(2.0, 0.2)
+  expect smooth(samples, Options { noise: 0.5 }).noise == 0.5
+  expect smooth([1.0, 5.0, 2.0]).noise is none
+}
