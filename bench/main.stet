@@ -1,0 +1,28 @@
+// Times the package on long series. Gaps are the slow case, since each pattern needs new weights.
+import peaksmooth { Options }
+import random
+
+fn time(size: Size, gap_probability: F64, degree: Size, max_window: Size) {
+  var rng = random.new(1)
+  samples: List<F64?> = List.filled_by(size, position => {
+    if rng.chance(gap_probability) { none } else { (F64(position) / 100.0).sin() + rng.normal() }
+  })
+
+  start = Clock.monotonic()
+  smoothed = peaksmooth.smooth(samples, Options { degree, derivatives: [1], max_window })
+  elapsed = Clock.monotonic() - start
+  missing = smoothed.points.count(point => point is none)
+  Console.print(
+    "{size} samples, gaps {gap_probability}, degree {degree}, windows to {max_window}: "
+      + "{elapsed.ms()} ms, {missing} missing"
+  )
+}
+
+fn main() {
+  time(1_000_000, 0.0, 2, 101)
+  time(1_000_000, 0.001, 2, 101)
+  time(1_000_000, 0.1, 2, 101)
+  time(1_000_000, 0.0, 4, 101)
+  time(100_000, 0.1, 4, 101)
+  time(100_000, 0.0, 2, 1001)
+}
