@@ -1,7 +1,7 @@
 // Exact weights as callers see them: big integers over their least common denominator.
 import big
 import ../problem { Problem }
-import ./fit { Fit, Fractions }
+import ./fit { Fit, Fractions, derivative_at_zero, response }
 import ./whole { Whole }
 
 // The weight for the offset at index i is `numerators[i] / denominator`.
@@ -12,13 +12,53 @@ pub Weights is Shown {
 }
 
 pub fn derive(offsets: [Int], degree: Size, derivative: Size) -> Weights fails Problem {
+  claim fails == (derivative > degree or Set.of(offsets).size <= degree)
+  claim if succeeds {
+    result.numerators.size == offsets.size and result.denominator.value() > 0
+  }
+
+  // Smoothing weights sum to one, and a derivative's sum to zero.
+  claim if succeeds {
+    result.numerators.sum(n => n.value())
+      == if derivative == 0 { result.denominator.value() } else { 0 }
+  }
+
+  // They give the right answer for each power up to the degree, and so for any such polynomial.
+  claim if succeeds {
+    every power in 0..=degree {
+      response(result.numerators.map(n => n.value()), offsets, power)
+        == derivative_at_zero(power, derivative) * result.denominator.value()
+    }
+  }
+
   if derivative > degree { fail :derivative_above_degree(derivative) }
   if Set.of(offsets).size <= degree { fail :too_few_offsets }
-  in_lowest_terms(Fit.new(offsets, degree).weights(derivative))
+  fractions = Fit.new(offsets, degree).weights(derivative)
+  divisor = common_divisor(fractions)
+  weights = cancel(fractions, divisor)
+
+  spec before = fractions.numerators.map(n => n.value())
+  spec after = weights.numerators.map(n => n.value())
+  prove every power in 0..=degree {
+    response(after, offsets, power)
+      == derivative_at_zero(power, derivative) * weights.denominator.value()
+  } by {
+    response_scales(before, after, divisor.value(), offsets, power)
+  }
+
+  proof response_to_one_is_sum(weights.numerators, offsets)
+  weights
 }
 
-fn in_lowest_terms(fractions: Fractions) -> Weights {
-  divisor = common_divisor(fractions)
+fn cancel(fractions: Fractions, divisor: Whole) -> Weights {
+  require divisor.is_positive(), fractions.denominator.is_positive()
+
+  claim result.denominator.value() * divisor.value() == fractions.denominator.value()
+  claim result.numerators.size == fractions.numerators.size
+  claim every i, n in result.numerators {
+    n.value() * divisor.value() == fractions.numerators[i].value()
+  }
+
   Weights {
     numerators: fractions.numerators.map(numerator => numerator.div_exactly(divisor).to_big()),
     denominator: fractions.denominator.div_exactly(divisor).to_big(),
@@ -29,4 +69,23 @@ fn common_divisor(fractions: Fractions) -> Whole {
   var divisor = fractions.denominator.to_big().magnitude
   for numerator in fractions.numerators { divisor = divisor.gcd(numerator.to_big().magnitude) }
   Whole.from_big(divisor.to_integer())
+}
+
+proof fn response_scales(before: [Int], after: [Int], divisor: Int, offsets: [Int], power: Int) {
+  require before.size == after.size, every i in 0..after.size { after[i] * divisor == before[i] }
+  claim response(after, offsets, power) * divisor == response(before, offsets, power)
+
+  if after.size > 0 and offsets.size > 0 {
+    last = after.size - 1
+    response_scales(before[..last], after[..last], divisor, offsets[..offsets.size - 1], power)
+  }
+}
+
+proof fn response_to_one_is_sum(numerators: [big.Integer], offsets: [Int]) {
+  require numerators.size == offsets.size
+  claim response(numerators.map(n => n.value()), offsets, 0) == numerators.sum(n => n.value())
+
+  if offsets.size > 0 {
+    response_to_one_is_sum(numerators[..offsets.size - 1], offsets[..offsets.size - 1])
+  }
 }
