@@ -70,10 +70,10 @@ pub fn Whole.div_exactly(self, divisor: Whole) -> Whole {
   Whole.from_big(division.quotient)
 }
 
-// Returns the quotient to within three roundings, or none if it's too large for an F64.
-pub fn Whole.divide_to_float(self, divisor: Whole) -> F64? {
+// Returns the quotient to within three roundings, or an infinity if it's too large for an F64.
+pub fn Whole.divide_to_float(self, divisor: Whole) -> F64 {
   require divisor.is_positive()
 
   if self is :small(a) and divisor is :small(b) { return F64(a) / F64(b) }
-  @to_big().divide_to_float(divisor.to_big())
+  @to_big().divide_to_float(divisor.to_big()) else (F64(@to_big().sign()) * F64.infinity())
 }

@@ -23,5 +23,6 @@ test "a quotient is a float even if its parts are too large to be" {
   huge = Whole.from_big(big.Integer.from_int(10).pow(400))
   expect Whole.small(-3).divide_to_float(:small(4)) == -0.75
   expect huge.divide_to_float(huge.mul(:small(4))) == 0.25
-  expect huge.divide_to_float(:small(1)) is none
+  expect huge.divide_to_float(:small(1)) == F64.infinity()
+  expect huge.mul(:small(-1)).divide_to_float(:small(1)) == -F64.infinity()
 }

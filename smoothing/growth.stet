@@ -23,11 +23,21 @@ pub fn sizes(smallest: Size, largest: Size) -> List<Size> {
 }
 
 // Tries the steps `0..count` in turn, and returns the trials from before the first that disagrees
-// with an earlier one. A step whose window has too few samples gives none, and is passed over.
-pub fn grow<E>(count: Size, trial_at: fn(Size) -> Trial? fails E) -> List<Trial> fails E {
+// with an earlier one.
+pub fn grow(count: Size, trial_at: fn(Size) -> Trial) -> List<Trial> {
+  claim min(count, 1) <= result.size <= count
+  claim every step, trial in result { identical(trial, trial_at(step)) }
+  claim every step, trial in result {
+    every earlier in 0..step { overlaps(result[earlier], trial) }
+  }
+
+  claim if result.size < count {
+    any earlier in result { not overlaps(earlier, trial_at(result.size)) }
+  }
+
   var accepted = List<Trial>()
   for step in 0..count {
-    trial = trial_at(step) else continue
+    trial = trial_at(step)
 
     // Intervals that overlap in pairs all have a point in common.
     if not accepted.all(smaller => smaller.agrees_with(trial)) { break }
@@ -37,8 +47,17 @@ pub fn grow<E>(count: Size, trial_at: fn(Size) -> Trial? fails E) -> List<Trial>
   accepted
 }
 
+// Whether each interval of one trial shares a point with the other's for the same derivative.
+pub spec fn overlaps(a: Trial, b: Trial) -> Bool {
+  a.estimates.size == b.estimates.size and every i in 0..a.estimates.size {
+    a.estimates[i].low <= b.estimates[i].high and b.estimates[i].low <= a.estimates[i].high
+  }
+}
+
 fn Trial.agrees_with(self, other: Trial) -> Bool {
   require @estimates.size == other.estimates.size
+
+  claim result == overlaps(self, other)
 
   for index, ours in @estimates {
     theirs = other.estimates[index]

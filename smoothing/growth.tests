@@ -4,12 +4,12 @@ test "sizes are odd, and run from the smallest to the largest" {
   expect sizes(5, 5) == [5]
 }
 
-fn trial(intervals: [(F64, F64)]) -> Trial? {
+fn trial(intervals: [(F64, F64)]) -> Trial {
   estimates = intervals.map(((low, high)) => Estimate { value: (low + high) / 2.0, low, high })
   Trial { window: Window { start: 0, end: 1 }, estimates }
 }
 
-fn accepted_count(trials: [Trial?]) -> Size { grow(trials.size, step => trials[step]).size }
+fn accepted_count(trials: [Trial]) -> Size { grow(trials.size, step => trials[step]).size }
 
 test "growth stops at the first disagreement, even if a later size agrees again" {
   expect accepted_count([trial([(0.0, 4.0)]), trial([(5.0, 6.0)]), trial([(1.0, 2.0)])]) == 1
@@ -25,8 +25,4 @@ test "intervals that touch agree" {
 
 test "a derivative that disagrees stops the growth" {
   expect accepted_count([trial([(0.0, 4.0), (0.0, 1.0)]), trial([(1.0, 2.0), (2.0, 3.0)])]) == 1
-}
-
-test "a window with too few samples is passed over" {
-  expect accepted_count([none, trial([(0.0, 4.0)]), none, trial([(1.0, 2.0)])]) == 2
 }

@@ -9,22 +9,14 @@ const rounding_error = 4.0 * F64.epsilon()
 // Noise in the samples comes out multiplied by `gain`.
 pub type Kernel { weights: List<F64>, gain: F64, is_derivative: Bool }
 
-// Returns a kernel for each order of derivative, where 0 is the value. Returns none if a weight is
-// too large for an F64.
-pub fn derive(take offsets: List<Int>, degree: Size, orders: [Size]) -> List<Kernel>? {
+// Returns a kernel for each order of derivative, where 0 is the value.
+pub fn derive(take offsets: List<Int>, degree: Size, orders: [Size]) -> List<Kernel> {
   fit = Fit.new(offsets, degree)
-  var kernels = List<Kernel>()
-  for order in orders { kernels.push(try rounded(fit.weights(order), order > 0)) }
-  kernels
+  orders.map(order => rounded(fit.weights(order), order > 0))
 }
 
-fn rounded(exact: Fractions, is_derivative: Bool) -> Kernel? {
-  var weights = List<F64>()
-  weights.reserve(exact.numerators.size)
-  for numerator in exact.numerators {
-    weights.push(try numerator.divide_to_float(exact.denominator))
-  }
-
+fn rounded(exact: Fractions, is_derivative: Bool) -> Kernel {
+  weights = exact.numerators.map(numerator => numerator.divide_to_float(exact.denominator))
   Kernel { weights, gain: math.dot(weights, weights).sqrt(), is_derivative }
 }
 

@@ -1,6 +1,6 @@
 // Works out the result at one position of a series.
 import ../problem { Problem }
-import ./growth { Trial }
+import ./growth { Trial, overlaps }
 import ./kernel { Kernel }
 import ./options { Options }
 import ./series { Series }
@@ -46,24 +46,52 @@ fn Stencil.new(size: Size, series_size: Size, degree: Size, orders: [Size]) -> S
 
 // Returns none if the position has too few present neighbors.
 pub fn Smoother.point(self, position: Size) -> Point? fails Problem {
+  // The point comes from a step that agrees with all before it, and the next step doesn't.
+  claim if succeeds and result is some(point) {
+    @first_supported(position) is some(first) and any last in first..@stencils.size {
+      point.window == @trial(last, position).window
+        and (@trial(last, position).estimates.first() is some(fitted)
+          and identical(point.value, fitted.value))
+        and (every larger in first..=last {
+          every smaller in first..larger {
+            overlaps(@trial(smaller, position), @trial(larger, position))
+          }
+        })
+        and (last + 1 == @stencils.size or any smaller in first..=last {
+          not overlaps(@trial(smaller, position), @trial(last + 1, position))
+        })
+    }
+  }
+
   neighborhood = @options.neighborhood_size()
   if not @series.has_enough_neighbors(position, neighborhood, @options.degree) { return none }
 
-  accepted = growth.grow(@stencils.size, step => @trial(@stencils[step], position))
-  chosen = accepted.last() else panic("the largest window holds the neighborhood")
+  first = @first_supported(position) else panic("the largest window holds the neighborhood")
+  accepted = growth.grow(@stencils.size - first, step => @trial(first + step, position))
+  spec last = first + accepted.size - 1
+  prove every step in first..=last { identical(@trial(step, position), accepted[step - first]) }
+  chosen = accepted[accepted.size - 1]
+  value = chosen.estimates[0].value
   derivatives = List.filled_by(@options.derivatives.size, index => {
     per_unit(chosen.estimates[index + 1].value, @options.derivatives[index], @options.spacing)
   })
 
-  if not derivatives.all(derivative => derivative.is_finite()) { fail :overflow(position) }
-  Point { value: chosen.estimates[0].value, derivatives, window: chosen.window }
+  if not (value.is_finite() and derivatives.all(x => x.is_finite())) { fail :overflow(position) }
+  Point { value, derivatives, window: chosen.window }
 }
 
-// Fits one size of window, for a spacing of 1. Returns none if the window has too few samples.
-fn Smoother.trial(self, stencil: Stencil, position: Size) -> Trial? fails Problem {
-  window = windows.around(position, stencil.size, @series.size())
-  if not @series.supports(window, position, @options.degree) { return none }
+// Returns the first step whose window has enough samples. Each later window holds that one.
+fn Smoother.first_supported(self, position: Size) -> Size? {
+  @stencils.find_where(stencil => {
+    window = windows.around(position, stencil.size, @series.size())
+    @series.supports(window, position, @options.degree)
+  })
+}
 
+// Fits one size of window, for a spacing of 1. The window has to have enough samples.
+fn Smoother.trial(self, step: Size, position: Size) -> Trial {
+  stencil = @stencils[step]
+  window = windows.around(position, stencil.size, @series.size())
   is_centered = window.start == position - stencil.size / 2
   is_full = @series.values_in(window).size == stencil.size
   if is_centered and is_full and stencil.centered is some(kernels) {
@@ -71,15 +99,13 @@ fn Smoother.trial(self, stencil: Stencil, position: Size) -> Trial? fails Proble
   }
 
   offsets = @series.offsets_in(window, position)
-  kernels = kernel.derive(offsets, @options.degree, @orders) else fail :overflow(position)
-  @apply(kernels, window, position)
+  @apply(kernel.derive(offsets, @options.degree, @orders), window, position)
 }
 
-fn Smoother.apply(self, kernels: [Kernel], window: Window, position: Size) -> Trial fails Problem {
+fn Smoother.apply(self, kernels: [Kernel], window: Window, position: Size) -> Trial {
   values = @series.values_in(window)
   baseline = @series.next_value(position)
   estimates = kernels.map(each_kernel => each_kernel.apply(values, baseline, @sample_margin))
-  if not estimates.all(estimate => estimate.value.is_finite()) { fail :overflow(position) }
   Trial { window, estimates }
 }
 
