@@ -6,7 +6,7 @@ import ./exact/weights
 import ./problem
 import ./smoothing/noise
 import ./smoothing/options as settings
-import ./smoothing/series { Series }
+import ./smoothing/series { Series, follows_the_rule, is_reportable }
 import ./smoothing/smoother { Smoother }
 import ./smoothing/window
 
@@ -28,12 +28,44 @@ pub type Smoothed {
 
 // Smooths a series, in which none stands for an absent sample.
 pub fn smooth(samples: [F64?], options: Options = Options {}) -> Smoothed fails Problem {
+  claim if succeeds { result.points.size == samples.size }
+
+  // A position is missing exactly when it has too few present neighbors.
+  claim if succeeds {
+    every position, point in result.points {
+      (point is not none)
+        == is_reportable(samples, position, options.neighborhood_size(), options.degree)
+    }
+  }
+
+  // A window holds its position and lies inside the series, and every number is finite.
+  claim if succeeds {
+    every position, point in result.points {
+      if point is some(found) {
+        found.window.start <= position < found.window.end <= samples.size
+          and found.value.is_finite()
+          and found.derivatives.all(x => x.is_finite())
+          and found.derivatives.size == options.derivatives.size
+      }
+    }
+  }
+
   options.validate()
   series = Series.new(samples)
   deviation = options.noise else noise.estimate(series)
   fitter = Smoother.new(series, options, deviation else 0.0)
   var points = List<Point?>()
-  for position in 0..samples.size { points.push(fitter.point(position)) }
+  for position in 0..samples.size {
+    points.push(fitter.point(position))
+    proof follows_the_rule(
+      fitter.series,
+      samples,
+      position,
+      options.neighborhood_size(),
+      options.degree,
+    )
+  }
+
   Smoothed { points, noise: deviation, orders: options.derivatives }
 }
 

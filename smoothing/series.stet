@@ -12,8 +12,14 @@ pub type Series {
 }
 
 pub fn Series.new(samples: [F64?]) -> Series fails Problem {
+  claim fails == samples.any(sample => sample is some(value) and not value.is_finite())
+  claim if succeeds { result.holds(samples) }
+
   var values = List<F64>(), positions = List<Size>(), ranks: List<Size> = [0]
   for position, sample in samples {
+    invariant values.size == positions.size
+    invariant is_index(positions, ranks, samples[..position])
+
     if sample is some(value) {
       if not value.is_finite() { fail :not_finite(position) }
       values.push(value)
@@ -24,6 +30,39 @@ pub fn Series.new(samples: [F64?]) -> Series fails Problem {
   }
 
   Series { values, positions, ranks }
+}
+
+// The rule for which positions are reported, in terms of the caller's samples. A position needs
+// more than `degree` present samples in its neighborhood, and has to be present itself or lie in a
+// short gap between two that are.
+pub spec fn is_reportable(samples: [F64?], position: Int, neighborhood: Int, degree: Int) -> Bool {
+  start = max(min(position - neighborhood / 2, samples.size - neighborhood), 0)
+  end = min(start + neighborhood, samples.size)
+  0 <= position < samples.size
+    and neighborhood >= 1
+    and present_count(samples[start..end]) > degree
+    and any before in 0..=position {
+      samples[before] is not none and any after in position..samples.size {
+        samples[after] is not none and after - before - 1 <= neighborhood / 2
+      }
+    }
+}
+
+pub spec fn present_count(samples: [F64?]) -> Int { samples.count(sample => sample is not none) }
+
+// Whether this is the series that's made from `samples`.
+pub spec fn Series.holds(self, samples: [F64?]) -> Bool { is_index(@positions, @ranks, samples) }
+
+spec fn is_index(positions: [Size], ranks: [Size], samples: [F64?]) -> Bool {
+  ranks.size == samples.size + 1
+    and ranks[0] == 0
+    and positions.size == ranks[samples.size]
+    and (every i in 0..samples.size {
+      ranks[i + 1] == ranks[i] + if samples[i] is none { 0 } else { 1 }
+    })
+    and every rank, position in positions {
+      position < samples.size and samples[position] is not none and ranks[position] == rank
+    }
 }
 
 // The number of positions, whether or not their samples are present.
@@ -65,3 +104,41 @@ fn Series.gap_size(self, position: Size) -> Int {
 }
 
 fn Series.count(self, start: Size, end: Size) -> Int { @ranks[end] - @ranks[start] }
+
+proof fn ranks_count(series: Series, samples: [F64?], start: Int, end: Int) {
+  require series.holds(samples), 0 <= start <= end <= samples.size
+  claim series.ranks[end] - series.ranks[start] == present_count(samples[start..end])
+  decreases end
+
+  if start < end { ranks_count(series, samples, start, end - 1) }
+}
+
+proof fn ranks_rise(series: Series, samples: [F64?]) {
+  require series.holds(samples)
+  claim every a in 0..=samples.size {
+    every b in a..=samples.size { series.ranks[a] <= series.ranks[b] }
+  }
+
+  prove every a in 0..=samples.size {
+    every b in a..=samples.size { series.ranks[a] <= series.ranks[b] }
+  } by {
+    ranks_count(series, samples, a, b)
+  }
+}
+
+pub proof fn follows_the_rule(
+  series: Series,
+  samples: [F64?],
+  position: Size,
+  neighborhood: Size,
+  degree: Size,
+) {
+  require series.holds(samples), position < samples.size, neighborhood % 2 == 1
+  claim series.has_enough_neighbors(position, neighborhood, degree)
+    == is_reportable(samples, position, neighborhood, degree)
+
+  start = max(min(position - neighborhood / 2, samples.size - neighborhood), 0)
+  end = min(start + neighborhood, samples.size)
+  ranks_count(series, samples, start, end)
+  ranks_rise(series, samples)
+}

@@ -10,8 +10,8 @@ import ./window as windows { Window }
 pub data Point { value: F64, derivatives: List<F64>, window: Window }
 
 pub type Smoother {
-  series: Series,
-  options: Options,
+  pub readonly series: Series,
+  pub readonly options: Options,
 
   // The value's order, which is 0, and then those of the derivatives.
   orders: List<Size>,
@@ -27,6 +27,8 @@ type Stencil { size: Size, centered: List<Kernel>? }
 
 // The options have to be valid.
 pub fn Smoother.new(take series: Series, take options: Options, noise: F64) -> Smoother {
+  claim identical(result.series, old series) and identical(result.options, old options)
+
   orders: List<Size> = [0] + options.derivatives
   var stencils = List<Stencil>()
   for size in growth.sizes(options.min_window, options.max_window) {
@@ -46,6 +48,18 @@ fn Stencil.new(size: Size, series_size: Size, degree: Size, orders: [Size]) -> S
 
 // Returns none if the position has too few present neighbors.
 pub fn Smoother.point(self, position: Size) -> Point? fails Problem {
+  claim if succeeds {
+    (result is not none)
+      == @series.has_enough_neighbors(position, @options.neighborhood_size(), @options.degree)
+  }
+
+  claim if succeeds and result is some(point) {
+    point.window.start <= position < point.window.end <= @series.size()
+      and point.value.is_finite()
+      and point.derivatives.all(x => x.is_finite())
+      and point.derivatives.size == @options.derivatives.size
+  }
+
   // The point comes from a step that agrees with all before it, and the next step doesn't.
   claim if succeeds and result is some(point) {
     @first_supported(position) is some(first) and any last in first..@stencils.size {
@@ -90,6 +104,8 @@ fn Smoother.first_supported(self, position: Size) -> Size? {
 
 // Fits one size of window, for a spacing of 1. The window has to have enough samples.
 fn Smoother.trial(self, step: Size, position: Size) -> Trial {
+  claim result.window.start <= position < result.window.end <= @series.size()
+
   stencil = @stencils[step]
   window = windows.around(position, stencil.size, @series.size())
   is_centered = window.start == position - stencil.size / 2
