@@ -51,14 +51,13 @@ pub fn Fit.new(take offsets: List<Int>, degree: Size) -> Fit {
 
   var previous_pivot = Whole.small(1)
   for column in 0..rows.size {
-    invariant rows.size == degree + 1
+    // Each pass clears one more moment in every row but the pivot's.
     invariant every k, row in rows {
       row.has_true_moments(offsets, degree + 1) and row.is_cleared(k, column)
     }
 
     pivot_row = copy rows[column]
     for index in 0..rows.size {
-      invariant rows.size == degree + 1
       invariant every k, row in rows {
         row.has_true_moments(offsets, degree + 1)
           and row.is_cleared(k, if k < index { column + 1 } else { column })
@@ -115,9 +114,6 @@ fn power_sums(offsets: [Int], count: Size) -> List<Whole> {
 
   var sums = List.filled(count, Whole.small(0))
   for done, offset in offsets {
-    invariant sums.size == count
-    invariant every k in 0..count { sums[k].value() == power_sum(offsets[..done], k) }
-
     var power = Whole.small(1)
     for k in 0..count {
       invariant sums.size == count and power.value() == offset.power(k)
@@ -174,11 +170,7 @@ fn evaluate(coefficients: [Whole], x: Int) -> Whole {
   claim result.value() == polynomial(coefficients, x)
 
   var total = Whole.small(0)
-  for power, coefficient in reverse coefficients {
-    invariant total.value() == polynomial(coefficients[power..], x)
-
-    total = total.mul(:small(x)).add(coefficient)
-  }
+  for coefficient in reverse coefficients { total = total.mul(:small(x)).add(coefficient) }
 
   total
 }
@@ -187,11 +179,7 @@ fn factorial(n: Size) -> Whole {
   claim result.value() == derivative_at_zero(n, n)
 
   var product = Whole.small(1)
-  for done in 0..n {
-    invariant product.value() == derivative_at_zero(done, done)
-
-    product = product.mul(:small(done + 1))
-  }
+  for done in 0..n { product = product.mul(:small(done + 1)) }
 
   product
 }

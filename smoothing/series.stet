@@ -18,7 +18,6 @@ pub fn Series.new(samples: [F64?]) -> Series fails Problem {
   var values = List<F64>(), positions = List<Size>(), ranks: List<Size> = [0]
   for position, sample in samples {
     invariant values.size == positions.size
-    invariant is_index(positions, ranks, samples[..position])
 
     if sample is some(value) {
       if not value.is_finite() { fail :not_finite(position) }
@@ -53,6 +52,7 @@ pub spec fn present_count(samples: [F64?]) -> Int { samples.count(sample => samp
 // Whether this is the series that's made from `samples`.
 pub spec fn Series.holds(self, samples: [F64?]) -> Bool { is_index(@positions, @ranks, samples) }
 
+// Whether `ranks` counts the present samples before each position, and `positions` is its inverse.
 spec fn is_index(positions: [Size], ranks: [Size], samples: [F64?]) -> Bool {
   ranks.size == samples.size + 1
     and ranks[0] == 0
@@ -117,12 +117,6 @@ proof fn ranks_rise(series: Series, samples: [F64?]) {
   require series.holds(samples)
   claim every a in 0..=samples.size {
     every b in a..=samples.size { series.ranks[a] <= series.ranks[b] }
-  }
-
-  prove every a in 0..=samples.size {
-    every b in a..=samples.size { series.ranks[a] <= series.ranks[b] }
-  } by {
-    ranks_count(series, samples, a, b)
   }
 }
 

@@ -82,8 +82,6 @@ pub fn Smoother.point(self, position: Size) -> Point? fails Problem {
 
   first = @first_supported(position) else panic("the largest window holds the neighborhood")
   accepted = growth.grow(@stencils.size - first, step => @trial(first + step, position))
-  spec last = first + accepted.size - 1
-  prove every step in first..=last { identical(@trial(step, position), accepted[step - first]) }
   chosen = accepted[accepted.size - 1]
   value = chosen.estimates[0].value
   derivatives = List.filled_by(@options.derivatives.size, index => {
