@@ -83,3 +83,16 @@ test "a result that isn't finite is refused" {
   expect smooth([1e308, -1e308, 1e308]) fails :overflow(0)
   expect smooth([0.0, 1e10, 2e10], Options { derivatives: [1], spacing: 1e-300 }) fails :overflow(0)
 }
+
+test "the largest options are handled without a panic" {
+  largest = 1 << 56
+  expect smooth([1.0], Options { degree: largest }) fails :window_too_small(101)
+  expect smooth([1.0], Options { degree: largest - 2, max_window: largest - 1 }).values() == [none]
+  options = Options {
+    max_window: largest - 1,
+    neighborhood: largest - 1,
+    threshold: F64.max_value(),
+  }
+
+  expect smooth([1.0, 1.0, none, 1.0], options).values() == [1.0, 1.0, 1.0, 1.0]
+}
