@@ -2,6 +2,7 @@
 
 pub module
 
+import ./exact/fit { derivative_at_zero, response }
 import ./exact/weights
 import ./problem
 import ./smoothing/noise
@@ -90,5 +91,24 @@ pub fn estimate_noise(samples: [F64?]) -> F64? fails Problem { noise.estimate(Se
 // that position, or one of its derivatives, for a spacing of 1. The offsets may be lopsided, have
 // gaps and come in any order.
 pub fn exact_weights(offsets: [Int], degree: Size, derivative: Size = 0) -> Weights fails Problem {
+  claim fails == (derivative > degree or Set.of(offsets).size <= degree)
+  claim if succeeds {
+    result.numerators.size == offsets.size and result.denominator.value() > 0
+  }
+
+  // Smoothing weights sum to one, and a derivative's sum to zero.
+  claim if succeeds {
+    result.numerators.sum(n => n.value())
+      == if derivative == 0 { result.denominator.value() } else { 0 }
+  }
+
+  // They give the right answer for each power up to the degree, and so for any such polynomial.
+  claim if succeeds {
+    every power in 0..=degree {
+      response(result.numerators.map(n => n.value()), offsets, power)
+        == derivative_at_zero(power, derivative) * result.denominator.value()
+    }
+  }
+
   weights.derive(offsets, degree, derivative)
 }

@@ -12,18 +12,6 @@ pub Weights is Shown {
 }
 
 pub fn derive(offsets: [Int], degree: Size, derivative: Size) -> Weights fails Problem {
-  claim fails == (derivative > degree or Set.of(offsets).size <= degree)
-  claim if succeeds {
-    result.numerators.size == offsets.size and result.denominator.value() > 0
-  }
-
-  // Smoothing weights sum to one, and a derivative's sum to zero.
-  claim if succeeds {
-    result.numerators.sum(n => n.value())
-      == if derivative == 0 { result.denominator.value() } else { 0 }
-  }
-
-  // They give the right answer for each power up to the degree, and so for any such polynomial.
   claim if succeeds {
     every power in 0..=degree {
       response(result.numerators.map(n => n.value()), offsets, power)
