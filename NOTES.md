@@ -18,3 +18,15 @@
    made up beyond the data.
 5. Every position gets an answer, and its window lies inside the series and holds that position.
 6. No result is NaN or infinite. Input that can't be smoothed is refused, with the reason.
+
+## Other rules
+- Intervals that only touch count as overlapping.
+- Each interval is widened by a few rounding errors, so that a polynomial with no noise gets the
+  largest window.
+- If the noise isn't given and fewer than four samples are present, it's reported as none and
+  treated as zero.
+- A series that's shorter than a window is fitted whole, even if its length is even. An empty one
+  gives an empty result.
+- A present sample is reported as missing too, if it has too few neighbors.
+- `exact_weights` counts a repeated offset as a repeated measurement.
+- Asking a result for a derivative that wasn't requested is the caller's bug, and panics.
