@@ -39,10 +39,13 @@ pub fn Options.validate(self) fails Problem {
   if @noise is some(noise) and not is_magnitude(noise) { fail :bad_noise }
   if @min_window % 2 == 0 { fail :even_window(@min_window) }
   if @min_window > @max_window { fail :min_window_above_max }
-  for size in [@max_window, @neighborhood_size()] {
-    if size % 2 == 0 { fail :even_window(size) }
-    if size <= @degree { fail :window_too_small(size) }
-  }
+  validate_window(@max_window, @degree)
+  if @neighborhood is some(size) { validate_window(size, @degree) }
+}
+
+fn validate_window(size: Size, degree: Size) fails Problem {
+  if size % 2 == 0 { fail :even_window(size) }
+  if size <= degree { fail :window_too_small(size) }
 }
 
 fn is_magnitude(x: F64) -> Bool { x.is_finite() and x >= 0.0 }

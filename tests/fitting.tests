@@ -78,6 +78,17 @@ test "options that make no sense are refused" {
   expect smooth([], Options { neighborhood: 1 }) fails :window_too_small(1)
 }
 
+test "a neighborhood has to be odd, even if it's cut to the largest window" {
+  size = each(8, 100, 102, 1000)
+  expect smooth([], Options { neighborhood: size }) fails :even_window(size)
+  expect smooth([], Options { neighborhood: size + 1 }) succeeds
+}
+
+test "a neighborhood that's cut fills only the gaps that its new size allows" {
+  options = Options { neighborhood: 103, max_window: 9 }
+  expect reported("#####....#####.....#####", options) == "##############.....#####"
+}
+
 test "a result that isn't finite is refused" {
   expect smooth([1.0, F64.nan(), 3.0]) fails :not_finite(1)
   expect smooth([1e308, -1e308, 1e308]) fails :overflow(0)
