@@ -22,7 +22,9 @@
 ## Other rules
 - Intervals that only touch count as overlapping.
 - Each interval is widened by a few rounding errors, so that a polynomial with no noise gets the
-  largest window.
+  largest window. Each of its samples may be off by four epsilons (9e-16) of the largest one, and
+  more than that is noise. If a series bends away from a polynomial by more anywhere, only a
+  window's own samples set that allowance, so a huge spike or step doesn't flatten a small peak.
 - If the noise isn't given and fewer than four samples are present, it's reported as none and
   treated as zero.
 - A series that's shorter than a window is fitted whole, even if its length is even. An empty one

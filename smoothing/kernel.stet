@@ -6,8 +6,27 @@ import ./growth { Estimate }
 // Covers the relative rounding errors of a sample, of its weight and of their sum.
 const rounding_error = 4.0 * F64.epsilon()
 
-// Noise in the samples comes out multiplied by `gain`.
-pub type Kernel { weights: List<F64>, gain: F64, is_derivative: Bool }
+// The most that a rounding loses among the tiniest floats, where its error isn't relative.
+const smallest_float = F64.from_bits(1)
+
+// How far off the samples may be.
+pub data Tolerance {
+  // Half the width of one sample's confidence interval.
+  sample_margin: F64,
+
+  // A smaller sample is taken to be rounded as coarsely as one of this size.
+  rounding_scale: F64,
+}
+
+// Noise in the samples comes out multiplied by `gain`, and no error by more than `max_gain`.
+// `underflow` covers what's lost among the tiniest floats.
+pub type Kernel {
+  weights: List<F64>,
+  gain: F64,
+  max_gain: F64,
+  underflow: F64,
+  is_derivative: Bool,
+}
 
 // Returns a kernel for each order of derivative, where 0 is the value.
 pub fn derive(take offsets: List<Int>, degree: Size, orders: [Size]) -> List<Kernel> {
@@ -17,12 +36,14 @@ pub fn derive(take offsets: List<Int>, degree: Size, orders: [Size]) -> List<Ker
 
 fn rounded(exact: Fractions, is_derivative: Bool) -> Kernel {
   weights = exact.numerators.map(numerator => numerator.divide_to_float(exact.denominator))
-  Kernel { weights, gain: math.dot(weights, weights).sqrt(), is_derivative }
+  gain = math.dot(weights, weights).sqrt()
+  max_gain = math.sum_of(weights, weight => weight.abs())
+  underflow = (max_gain + F64(weights.size)) * smallest_float
+  Kernel { weights, gain, max_gain, underflow, is_derivative }
 }
 
-// `baseline` should be one of the values. `sample_margin` is half the width of one sample's
-// confidence interval.
-pub fn Kernel.apply(self, values: [F64], baseline: F64, sample_margin: F64) -> Estimate {
+// `baseline` should be one of the values.
+pub fn Kernel.apply(self, values: [F64], baseline: F64, tolerance: Tolerance) -> Estimate {
   // The rounded weights don't quite sum to one or zero, so they're applied to the distances from
   // the baseline. Otherwise a large offset would leak into the result.
   change = math.sum_of_pairs(@weights, values, (weight, sample) => weight * (sample - baseline))
@@ -33,6 +54,7 @@ pub fn Kernel.apply(self, values: [F64], baseline: F64, sample_margin: F64) -> E
     weight.abs() * (rounding_error * sample.abs() + rounding_error * baseline.abs())
   })
 
-  margin = sample_margin * @gain + rounding
+  least_rounding = 2.0 * rounding_error * tolerance.rounding_scale * @max_gain
+  margin = tolerance.sample_margin * @gain + max(rounding, least_rounding) + @underflow
   Estimate { value, low: value - margin, high: value + margin }
 }

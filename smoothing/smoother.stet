@@ -1,8 +1,9 @@
 // Works out the result at one position of a series.
 import ../problem { Problem }
 import ./growth { Trial, overlaps }
-import ./kernel { Kernel }
+import ./kernel { Kernel, Tolerance }
 import ./options { Options }
+import ./rounding
 import ./series { Series }
 import ./window as windows { Window }
 
@@ -16,9 +17,7 @@ pub type Smoother {
   // The value's order, which is 0, and then those of the derivatives.
   orders: List<Size>,
   stencils: List<Stencil>,
-
-  // Half the width of one sample's confidence interval.
-  sample_margin: F64,
+  tolerance: Tolerance,
 }
 
 // A size of window, with the kernels that most positions share: those for a centered window without
@@ -36,8 +35,12 @@ pub fn Smoother.new(take series: Series, take options: Options, noise: F64) -> S
     if size >= series.size() { break }  // Every larger size would give the same window.
   }
 
-  sample_margin = options.threshold * noise
-  Smoother { series, options, orders, stencils, sample_margin }
+  tolerance = Tolerance {
+    sample_margin: options.threshold * noise,
+    rounding_scale: rounding.scale(series, options.degree),
+  }
+
+  Smoother { series, options, orders, stencils, tolerance }
 }
 
 fn Stencil.new(size: Size, series_size: Size, degree: Size, orders: [Size]) -> Stencil {
@@ -119,7 +122,7 @@ fn Smoother.trial(self, step: Size, position: Size) -> Trial {
 fn Smoother.apply(self, kernels: [Kernel], window: Window, position: Size) -> Trial {
   values = @series.values_in(window)
   baseline = @series.next_value(position)
-  estimates = kernels.map(each_kernel => each_kernel.apply(values, baseline, @sample_margin))
+  estimates = kernels.map(each_kernel => each_kernel.apply(values, baseline, @tolerance))
   Trial { window, estimates }
 }
 

@@ -1,0 +1,75 @@
+// A polynomial with no noise gets the largest window, and allowing for its rounding costs no peak.
+import peaksmooth { Options, smooth }
+import random
+import ./signals { peak, sampled, with_gaps }
+
+fn expect_largest_windows(samples: [F64?], degree: Size = 2, noise: F64? = 0.0) {
+  derivatives: List<Size> = List.filled_by(degree, index => index + 1)
+  windows = smooth(samples, Options { degree, derivatives, noise }).windows()
+  expect windows.count(window => window is not none) > samples.size / 2
+  for window in windows {
+    if window is some(used) { expect used.size() == min(101, samples.size) }
+  }
+}
+
+test "a line gets the largest window where it crosses zero" {
+  smoothed = smooth(sampled(300, i => 0.1 * i - 15.0), Options { derivatives: [1], noise: 0.0 })
+  expect smoothed.windows().all(window => window is some(used) and used.size() == 101)
+}
+
+test "so does a line whose large samples are far outside the window" {
+  expect_largest_windows(sampled(10_000, i => 0.1 * i - 500.0), noise: each(some(0.0), none))
+}
+
+test "so does a parabola whose terms cancel, with or without gaps" {
+  parabola = sampled(300, i => 0.01 * i * i - 3.0 * i + 225.0)
+  expect_largest_windows(with_gaps(parabola, each(0.0, 0.1)))
+}
+
+test "so does a line of the smallest or the largest floats" {
+  unit = each(1e-320, 1e-308, 1e307)
+  expect_largest_windows(sampled(300, i => (0.1 * i - 15.0) * unit))
+}
+
+type Root = Int where 0 <= it <= 120
+type Roots = List<Root> where it.size <= 4
+
+test "so does any polynomial that's off by a few roundings of its largest sample" (
+  roots: Roots,
+  seed: u16,
+) {
+  exact = sampled(120, x => {
+    var product = 1.0
+    for root in roots { product *= x - F64(root) }
+    product
+  })
+
+  largest = exact.filter_map(sample => sample.map(x => x.abs())).max() else panic("it has samples")
+  error = 3.5 * F64.epsilon() * largest  // Adding it rounds too, by up to half an epsilon more.
+  var rng = random.new(seed)
+  samples =
+    exact.map(sample => sample.map(x => if rng.chance(0.5) { x + error } else { x - error }))
+  expect_largest_windows(samples, roots.size)
+}
+
+test "huge samples elsewhere don't flatten a small peak" {
+  huge_count = each(1, 700)
+  small = sampled(1000, x => peak(x, 100.0, 2.0))
+  mixed = small[..1000 - huge_count] + sampled(huge_count, _ => 1e30)
+  options = Options { derivatives: [1], noise: 0.0 }
+  smoothed = smooth(mixed, options)
+  expect smoothed.values()[100] == 1.0
+  expect smoothed.points[..200] == smooth(small, options).points[..200]
+}
+
+test "a decay keeps its tail, far below the rounding of its first sample" {
+  values = smooth(sampled(300, x => (-x).exp()), Options { noise: 0.0 }).values()
+  for position, value in values {
+    expect value is some(x) and (x / (-F64(position)).exp()).is_near(1.0, 1e-12)
+  }
+}
+
+test "a spike of a hundred roundings is kept" {
+  samples = sampled(300, x => if x == 150.0 { 1.0 + 100.0 * F64.epsilon() } else { 1.0 })
+  expect smooth(samples).values()[150] == samples[150]
+}
