@@ -7,7 +7,7 @@ import ./exact/weights
 import ./problem
 import ./smoothing/noise
 import ./smoothing/options as settings
-import ./smoothing/series { Series, follows_the_rule, is_reportable }
+import ./smoothing/series { Series, all_finite, follows_the_rule, is_reportable }
 import ./smoothing/smoother { Smoother }
 import ./smoothing/window
 
@@ -29,13 +29,15 @@ pub type Smoothed {
 
 // Smooths a series, in which none stands for an absent sample.
 pub fn smooth(samples: [F64?], options: Options = Options {}) -> Smoothed fails Problem {
+  // Bad input is refused, and good input is accepted unless its arithmetic overflows.
+  claim (succeeds or fails :overflow(_)) == (options.is_valid() and all_finite(samples))
   claim if succeeds { result.points.size == samples.size }
 
   // A position is missing exactly when it has too few present neighbors.
+  spec neighborhood = min(options.neighborhood else (2 * options.degree + 3), options.max_window)
   claim if succeeds {
     every position, point in result.points {
-      (point is not none)
-        == is_reportable(samples, position, options.neighborhood_size(), options.degree)
+      (point is not none) == is_reportable(samples, position, neighborhood, options.degree)
     }
   }
 
@@ -58,13 +60,7 @@ pub fn smooth(samples: [F64?], options: Options = Options {}) -> Smoothed fails 
   var points = List<Point?>()
   for position in 0..samples.size {
     points.push(fitter.point(position))
-    proof follows_the_rule(
-      fitter.series,
-      samples,
-      position,
-      options.neighborhood_size(),
-      options.degree,
-    )
+    proof follows_the_rule(fitter.series, samples, position, neighborhood, options.degree)
   }
 
   Smoothed { points, noise: deviation, orders: options.derivatives }

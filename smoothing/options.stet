@@ -29,7 +29,20 @@ pub data Options {
   neighborhood: Size? = none,
 }
 
+// Whether the options make sense.
+pub spec fn Options.is_valid(self) -> Bool {
+  (every order in @derivatives { order <= @degree })
+    and (@spacing.is_finite() and @spacing != 0.0)
+    and (@threshold.is_finite() and @threshold >= 0.0)
+    and (if @noise is some(noise) { noise.is_finite() and noise >= 0.0 })
+    and (@min_window % 2 == 1 and @min_window <= @max_window)
+    and (@max_window % 2 == 1 and @max_window > @degree)
+    and (if @neighborhood is some(size) { size % 2 == 1 and size > @degree })
+}
+
 pub fn Options.validate(self) fails Problem {
+  claim succeeds == @is_valid()
+
   for order in @derivatives {
     if order > @degree { fail :derivative_above_degree(order) }
   }

@@ -31,6 +31,12 @@ pub fn Series.new(samples: [F64?]) -> Series fails Problem {
   Series { values, positions, ranks }
 }
 
+pub spec fn all_finite(samples: [F64?]) -> Bool {
+  every sample in samples {
+    if sample is some(value) { value.is_finite() }
+  }
+}
+
 // The rule for which positions are reported, in terms of the caller's samples. A position needs
 // more than `degree` present samples in its neighborhood, and has to be present itself or lie in a
 // short gap between two that are.
