@@ -10,16 +10,37 @@ pub data Estimate { value: F64, low: F64, high: F64 }
 // What one window gives, for the value and for each derivative.
 pub data Trial { window: Window, estimates: List<Estimate> }
 
-// Returns the sizes to try, which grow by about half each time. Both limits have to be odd.
-pub fn sizes(smallest: Size, largest: Size) -> List<Size> {
-  var ladder = List<Size>(), size = smallest
-  while size < largest {
-    ladder.push(size)
-    size = min(size + 2 * max(size / 4, 1), largest)
+// Returns the sizes to try. Both limits have to be odd.
+pub fn sizes(smallest: Size, largest: Size, series_size: Size) -> List<Size> {
+  claim if smallest % 2 == 1 and largest % 2 == 1 and smallest <= largest {
+    is_ladder(result, smallest, largest, series_size)
   }
 
-  ladder.push(largest)
+  var ladder: List<Size> = [smallest], size = smallest
+  while size < min(largest, series_size) {
+    size = min(size + 2 * max(size / 4, 1), largest)
+    ladder.push(size)
+  }
+
   ladder
+}
+
+// Whether these are odd sizes that rise from `smallest` to `largest`. They end sooner at one that
+// covers the series, since every larger size would give the same window.
+pub spec fn is_ladder(ladder: [Size], smallest: Int, largest: Int, series_size: Int) -> Bool {
+  ladder.size > 0
+    and ladder[0] == smallest
+    and ladder[ladder.size - 1] >= min(largest, series_size)
+    and (every size in ladder { size % 2 == 1 and size <= largest })
+    and every step in 1..ladder.size {
+      ladder[step - 1] < series_size and is_next_size(ladder[step - 1], ladder[step], largest)
+    }
+}
+
+// A size grows as far as it can without passing half as much again, or by 2 if that's more.
+spec fn is_next_size(size: Int, next: Int, largest: Int) -> Bool {
+  limit = max(3 * size / 2, size + 2)
+  size < next <= limit and (next == largest or next + 2 > limit)
 }
 
 // Tries the steps `0..count` in turn, and returns the trials from before the first that disagrees

@@ -1,7 +1,12 @@
 test "sizes are odd, and run from the smallest to the largest" {
-  expect sizes(1, 101) == [1, 3, 5, 7, 9, 13, 19, 27, 39, 57, 85, 101]
-  expect sizes(21, 23) == [21, 23]
-  expect sizes(5, 5) == [5]
+  expect sizes(1, 101, 1000) == [1, 3, 5, 7, 9, 13, 19, 27, 39, 57, 85, 101]
+  expect sizes(21, 23, 1000) == [21, 23]
+  expect sizes(5, 5, 1000) == [5]
+}
+
+test "sizes end at the first that covers the series" {
+  expect sizes(1, 101, each(10..=13)) == [1, 3, 5, 7, 9, 13]
+  expect sizes(5, 101, 0) == [5]
 }
 
 fn trial(intervals: [(F64, F64)]) -> Trial {

@@ -29,12 +29,8 @@ pub fn Smoother.new(take series: Series, take options: Options, noise: F64) -> S
   claim identical(result.series, old series) and identical(result.options, old options)
 
   orders: List<Size> = [0] + options.derivatives
-  var stencils = List<Stencil>()
-  for size in growth.sizes(options.min_window, options.max_window) {
-    stencils.push(Stencil.new(size, series.size(), options.degree, orders))
-    if size >= series.size() { break }  // Every larger size would give the same window.
-  }
-
+  sizes = growth.sizes(options.min_window, options.max_window, series.size())
+  stencils = sizes.map(size => Stencil.new(size, series.size(), options.degree, orders))
   tolerance = Tolerance {
     sample_margin: options.threshold * noise,
     rounding_scale: rounding.scale(series, options.degree),
