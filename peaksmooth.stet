@@ -7,7 +7,8 @@ import ./exact/weights
 import ./problem
 import ./smoothing/noise
 import ./smoothing/options as settings
-import ./smoothing/series { Series, all_finite, follows_the_rule, is_reportable }
+import ./smoothing/presence { all_finite, is_reportable }
+import ./smoothing/series { Series }
 import ./smoothing/smoother { Smoother }
 import ./smoothing/window
 
@@ -58,10 +59,7 @@ pub fn smooth(samples: [F64?], options: Options = Options {}) -> Smoothed fails 
   deviation = options.noise else noise.estimate(series)
   fitter = Smoother.new(series, options, deviation else 0.0)
   var points = List<Point?>()
-  for position in 0..samples.size {
-    points.push(fitter.point(position))
-    proof follows_the_rule(fitter.series, samples, position, neighborhood, options.degree)
-  }
+  for position in 0..samples.size { points.push(fitter.point(position)) }
 
   Smoothed { points, noise: deviation, orders: options.derivatives }
 }

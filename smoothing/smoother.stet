@@ -4,6 +4,7 @@ import ./growth { Trial, overlaps }
 import ./kernel { Kernel, Tolerance }
 import ./options { Options }
 import ./rounding
+import ./presence { is_reportable }
 import ./series { Series }
 import ./window as windows { Window }
 
@@ -49,7 +50,7 @@ fn Stencil.new(size: Size, series_size: Size, degree: Size, orders: [Size]) -> S
 pub fn Smoother.point(self, position: Size) -> Point? fails Problem {
   claim if succeeds {
     (result is not none)
-      == @series.has_enough_neighbors(position, @options.neighborhood_size(), @options.degree)
+      == is_reportable(@series.samples, position, @options.neighborhood_size(), @options.degree)
   }
 
   claim if succeeds and result is some(point) {
@@ -93,10 +94,7 @@ pub fn Smoother.point(self, position: Size) -> Point? fails Problem {
 
 // Returns the first step whose window has enough samples. Each later window holds that one.
 fn Smoother.first_supported(self, position: Size) -> Size? {
-  @stencils.find_where(stencil => {
-    window = windows.around(position, stencil.size, @series.size())
-    @series.supports(window, position, @options.degree)
-  })
+  @stencils.find_where(stencil => @series.supports(position, stencil.size, @options.degree))
 }
 
 // Fits one size of window, for a spacing of 1. The window has to have enough samples.
