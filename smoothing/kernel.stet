@@ -42,6 +42,15 @@ fn rounded(exact: Fractions, is_derivative: Bool) -> Kernel {
   Kernel { weights, gain, max_gain, underflow, is_derivative }
 }
 
+pub fn apply_all(
+  kernels: [Kernel],
+  values: [F64],
+  baseline: F64,
+  tolerance: Tolerance,
+) -> List<Estimate> {
+  kernels.map(kernel => kernel.apply(values, baseline, tolerance))
+}
+
 // `baseline` should be one of the values.
 pub fn Kernel.apply(self, values: [F64], baseline: F64, tolerance: Tolerance) -> Estimate {
   // The rounded weights don't quite sum to one or zero, so they're applied to the distances from

@@ -23,6 +23,7 @@ pub spec fn present_count(samples: [F64?]) -> Int { samples.count(sample => samp
 
 // The present samples among `start..end`.
 pub spec fn present_values(samples: [F64?], start: Int, end: Int) -> [F64] {
+  claim result.size <= max(min(end, samples.size), 0)
   decreases end
 
   if not (0 <= start < end <= samples.size) { return [] }
@@ -32,6 +33,8 @@ pub spec fn present_values(samples: [F64?], start: Int, end: Int) -> [F64] {
 
 // How far each of those is from `position`.
 pub spec fn present_offsets(samples: [F64?], start: Int, end: Int, position: Int) -> [Int] {
+  claim result.size == present_values(samples, start, end).size
+  claim every offset in result { 0 <= position + offset < samples.size }
   decreases end
 
   if not (0 <= start < end <= samples.size) { return [] }
@@ -62,4 +65,20 @@ pub spec fn is_reportable(samples: [F64?], position: Int, neighborhood: Int, deg
         samples[after] is not none and after - before - 1 <= neighborhood / 2
       }
     }
+}
+
+pub proof fn full_window_has_every_offset(samples: [F64?], start: Int, end: Int, position: Int) {
+  require start <= end
+
+  spec offsets = present_offsets(samples, start, end, position)
+  claim offsets.size <= end - start
+  claim if offsets.size == end - start {
+    every i, offset in offsets { offset == start + i - position }
+  }
+
+  decreases end - start
+
+  if start < end {
+    full_window_has_every_offset(samples, start, end - 1, position)
+  }
 }

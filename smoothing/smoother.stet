@@ -4,7 +4,8 @@ import ./growth { Trial, overlaps }
 import ./kernel { Kernel, Tolerance }
 import ./options { Options }
 import ./rounding
-import ./presence { is_reportable }
+import ./presence { full_window_has_every_offset, is_reportable, window_end, window_start }
+import ./rule { Site }
 import ./series { Series }
 import ./window as windows { Window }
 
@@ -14,12 +15,20 @@ pub data Point { value: F64, derivatives: List<F64>, window: Window }
 pub type Smoother {
   pub readonly series: Series,
   pub readonly options: Options,
-
-  // The value's order, which is 0, and then those of the derivatives.
+  pub readonly tolerance: Tolerance,
   orders: List<Size>,
   stencils: List<Stencil>,
-  tolerance: Tolerance,
 }
+  claim @orders == [0] + @options.derivatives
+  claim every stencil in @stencils {
+    if stencil.centered is some(kernels) {
+      stencil.size <= @series.samples.size
+        and identical(
+          kernels,
+          kernel.derive(centered_offsets(stencil.size), @options.degree, @orders),
+        )
+    }
+  }
 
 // A size of window, with the kernels that most positions share: those for a centered window without
 // gaps. It has none if there can't be such a fit.
@@ -44,6 +53,12 @@ fn Stencil.new(size: Size, series_size: Size, degree: Size, orders: [Size]) -> S
   if size <= degree or size > series_size { return Stencil { size, centered: none } }
   offsets = List.filled_by(size, index => index - size / 2)
   Stencil { size, centered: kernel.derive(offsets, degree, orders) }
+}
+
+spec fn centered_offsets(size: Size) -> [Int] { range_list(-(size / 2), size - size / 2) }
+
+pub spec fn Smoother.site(self, position: Size) -> Site {
+  Site { samples: @series.samples, options: @options, tolerance: @tolerance, position }
 }
 
 // Returns none if the position has too few present neighbors.
@@ -99,13 +114,21 @@ fn Smoother.first_supported(self, position: Size) -> Size? {
 
 // Fits one size of window, for a spacing of 1. The window has to have enough samples.
 fn Smoother.trial(self, step: Size, position: Size) -> Trial {
+  spec size = @stencils[step].size
+
   claim result.window.start <= position < result.window.end <= @series.size()
+  claim result.window.start == window_start(@series.samples, position, size)
+  claim result.window.end == window_end(@series.samples, position, size)
+
+  // The shared kernels give just what new ones would.
+  claim identical(result.estimates, @site(position).estimates(size))
 
   stencil = @stencils[step]
   window = windows.around(position, stencil.size, @series.size())
   is_centered = window.start == position - stencil.size / 2
   is_full = @series.values_in(window).size == stencil.size
   if is_centered and is_full and stencil.centered is some(kernels) {
+    proof full_window_has_every_offset(@series.samples, window.start, window.end, position)
     return @apply(kernels, window, position)
   }
 
@@ -116,8 +139,7 @@ fn Smoother.trial(self, step: Size, position: Size) -> Trial {
 fn Smoother.apply(self, kernels: [Kernel], window: Window, position: Size) -> Trial {
   values = @series.values_in(window)
   baseline = @series.next_value(position)
-  estimates = kernels.map(each_kernel => each_kernel.apply(values, baseline, @tolerance))
-  Trial { window, estimates }
+  Trial { window, estimates: kernel.apply_all(kernels, values, baseline, @tolerance) }
 }
 
 // Divides once for each order, since a power of the spacing may be out of range when the result
