@@ -5,9 +5,13 @@ pub module
 import ./exact/fit { derivative_at_zero, response }
 import ./exact/weights
 import ./problem
+import ./smoothing/growth { is_ladder }
+import ./smoothing/kernel { Tolerance }
 import ./smoothing/noise
 import ./smoothing/options as settings
 import ./smoothing/presence { all_finite, is_reportable }
+import ./smoothing/rounding
+import ./smoothing/rule { Site }
 import ./smoothing/series { Series }
 import ./smoothing/smoother { Smoother }
 import ./smoothing/window
@@ -54,12 +58,42 @@ pub fn smooth(samples: [F64?], options: Options = Options {}) -> Smoothed fails 
     }
   }
 
+  // The sizes rise from min_window to max_window. Each window stops growing at the first size that
+  // disagrees with the smaller ones, and the value and the derivatives are read from that window.
+  spec sizes = growth.sizes(options.min_window, options.max_window, samples.size)
+  spec used_noise = options.noise else estimate_noise(samples)
+  spec tolerance = Tolerance {
+    sample_margin: options.threshold * (used_noise else 0.0),
+    rounding_scale: rounding.scale(Series.new(samples), options.degree),
+  }
+
+  claim if succeeds {
+    is_ladder(sizes, options.min_window, options.max_window, samples.size)
+  }
+
+  claim if succeeds { identical(result.noise, used_noise) }
+  claim if succeeds {
+    every position, point in result.points {
+      if point is some(found) {
+        Site { samples, options, tolerance, position }.gives(found, sizes)
+      }
+    }
+  }
+
   options.validate()
   series = Series.new(samples)
   deviation = options.noise else noise.estimate(series)
   fitter = Smoother.new(series, options, deviation else 0.0)
   var points = List<Point?>()
-  for position in 0..samples.size { points.push(fitter.point(position)) }
+  prove fitter.sizes() == sizes
+  prove identical(fitter.tolerance, tolerance)
+  for position in 0..samples.size {
+    invariant every done, point in points {
+      if point is some(found) { fitter.site(done).gives(found, fitter.sizes()) }
+    }
+
+    points.push(fitter.point(position))
+  }
 
   Smoothed { points, noise: deviation, orders: options.derivatives }
 }

@@ -12,12 +12,15 @@ pub data Trial { window: Window, estimates: List<Estimate> }
 
 // Returns the sizes to try. Both limits have to be odd.
 pub fn sizes(smallest: Size, largest: Size, series_size: Size) -> List<Size> {
+  claim result.is_sorted()
   claim if smallest % 2 == 1 and largest % 2 == 1 and smallest <= largest {
     is_ladder(result, smallest, largest, series_size)
   }
 
   var ladder: List<Size> = [smallest], size = smallest
   while size < min(largest, series_size) {
+    invariant ladder.is_sorted() and ladder.last() == size
+
     size = min(size + 2 * max(size / 4, 1), largest)
     ladder.push(size)
   }
@@ -49,11 +52,13 @@ pub fn grow(count: Size, trial_at: fn(Size) -> Trial) -> List<Trial> {
   claim min(count, 1) <= result.size <= count
   claim every step, trial in result { identical(trial, trial_at(step)) }
   claim every step, trial in result {
-    every earlier in 0..step { overlaps(result[earlier], trial) }
+    every earlier in 0..step { overlaps(result[earlier].estimates, trial.estimates) }
   }
 
   claim if result.size < count {
-    any earlier in result { not overlaps(earlier, trial_at(result.size)) }
+    any earlier in result {
+      not overlaps(earlier.estimates, trial_at(result.size).estimates)
+    }
   }
 
   var accepted = List<Trial>()
@@ -69,16 +74,14 @@ pub fn grow(count: Size, trial_at: fn(Size) -> Trial) -> List<Trial> {
 }
 
 // Whether each interval of one trial shares a point with the other's for the same derivative.
-pub spec fn overlaps(a: Trial, b: Trial) -> Bool {
-  a.estimates.size == b.estimates.size and every i in 0..a.estimates.size {
-    a.estimates[i].low <= b.estimates[i].high and b.estimates[i].low <= a.estimates[i].high
-  }
+pub spec fn overlaps(a: [Estimate], b: [Estimate]) -> Bool {
+  a.size == b.size and every i in 0..a.size { a[i].low <= b[i].high and b[i].low <= a[i].high }
 }
 
 fn Trial.agrees_with(self, other: Trial) -> Bool {
   require @estimates.size == other.estimates.size
 
-  claim result == overlaps(self, other)
+  claim result == overlaps(@estimates, other.estimates)
 
   for index, ours in @estimates {
     theirs = other.estimates[index]

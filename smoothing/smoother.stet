@@ -1,11 +1,11 @@
 // Works out the result at one position of a series.
 import ../problem { Problem }
-import ./growth { Trial, overlaps }
+import ./growth { Trial }
 import ./kernel { Kernel, Tolerance }
 import ./options { Options }
 import ./rounding
 import ./presence { full_window_has_every_offset, is_reportable, window_end, window_start }
-import ./rule { Site }
+import ./rule { Site, divided, growth_stops_at }
 import ./series { Series }
 import ./window as windows { Window }
 
@@ -19,6 +19,7 @@ pub type Smoother {
   orders: List<Size>,
   stencils: List<Stencil>,
 }
+  claim @sizes().is_sorted()
   claim @orders == [0] + @options.derivatives
   claim every stencil in @stencils {
     if stencil.centered is some(kernels) {
@@ -57,6 +58,8 @@ fn Stencil.new(size: Size, series_size: Size, degree: Size, orders: [Size]) -> S
 
 spec fn centered_offsets(size: Size) -> [Int] { range_list(-(size / 2), size - size / 2) }
 
+pub spec fn Smoother.sizes(self) -> [Size] { @stencils.map(stencil => stencil.size) }
+
 pub spec fn Smoother.site(self, position: Size) -> Site {
   Site { samples: @series.samples, options: @options, tolerance: @tolerance, position }
 }
@@ -75,28 +78,14 @@ pub fn Smoother.point(self, position: Size) -> Point? fails Problem {
       and point.derivatives.size == @options.derivatives.size
   }
 
-  // The point comes from a step that agrees with all before it, and the next step doesn't.
-  claim if succeeds and result is some(point) {
-    @first_supported(position) is some(first) and any last in first..@stencils.size {
-      point.window == @trial(last, position).window
-        and (@trial(last, position).estimates.first() is some(fitted)
-          and identical(point.value, fitted.value))
-        and (every larger in first..=last {
-          every smaller in first..larger {
-            overlaps(@trial(smaller, position), @trial(larger, position))
-          }
-        })
-        and (last + 1 == @stencils.size or any smaller in first..=last {
-          not overlaps(@trial(smaller, position), @trial(last + 1, position))
-        })
-    }
-  }
+  claim if succeeds and result is some(point) { @site(position).gives(point, @sizes()) }
 
   neighborhood = @options.neighborhood_size()
   if not @series.has_enough_neighbors(position, neighborhood, @options.degree) { return none }
 
   first = @first_supported(position) else panic("the largest window holds the neighborhood")
   accepted = growth.grow(@stencils.size - first, step => @trial(first + step, position))
+  proof growth_stops_at(@site(position), @sizes(), first, accepted)
   chosen = accepted[accepted.size - 1]
   value = chosen.estimates[0].value
   derivatives = List.filled_by(@options.derivatives.size, index => {
@@ -104,7 +93,9 @@ pub fn Smoother.point(self, position: Size) -> Point? fails Problem {
   })
 
   if not (value.is_finite() and derivatives.all(x => x.is_finite())) { fail :overflow(position) }
-  Point { value, derivatives, window: chosen.window }
+  point = Point { value, derivatives, window: chosen.window }
+  prove @site(position).is_read_from(point, @sizes()[first + accepted.size - 1])
+  point
 }
 
 // Returns the first step whose window has enough samples. Each later window holds that one.
@@ -145,6 +136,8 @@ fn Smoother.apply(self, kernels: [Kernel], window: Window, position: Size) -> Tr
 // Divides once for each order, since a power of the spacing may be out of range when the result
 // isn't.
 fn per_unit(derivative: F64, order: Size, spacing: F64) -> F64 {
+  claim identical(result, divided(derivative, spacing, order))
+
   var scaled = derivative
   for _ in 0..order { scaled /= spacing }
   scaled
