@@ -9,7 +9,7 @@ import ./smoothing/growth { is_ladder }
 import ./smoothing/kernel { Tolerance }
 import ./smoothing/noise
 import ./smoothing/options as settings
-import ./smoothing/presence { all_finite, is_reportable }
+import ./smoothing/presence { all_finite, is_reportable, present_count }
 import ./smoothing/rounding
 import ./smoothing/rule { Site }
 import ./smoothing/series { Series }
@@ -80,6 +80,15 @@ pub fn smooth(samples: [F64?], options: Options = Options {}) -> Smoothed fails 
     }
   }
 
+  // An overflow is only reported if the noise estimate has one, or a point that's due has one.
+  claim if fails :overflow(position) {
+    (options.noise is none and estimate_noise(samples) fails :overflow(_))
+      or (is_reportable(samples, position, neighborhood, options.degree) and any due: Point {
+        Site { samples, options, tolerance, position }.gives(due, sizes)
+          and (not due.value.is_finite() or due.derivatives.any(x => not x.is_finite()))
+      })
+  }
+
   options.validate()
   series = Series.new(samples)
   deviation = options.noise else noise.estimate(series)
@@ -88,11 +97,13 @@ pub fn smooth(samples: [F64?], options: Options = Options {}) -> Smoothed fails 
   prove fitter.sizes() == sizes
   prove identical(fitter.tolerance, tolerance)
   for position in 0..samples.size {
-    invariant every done, point in points {
-      if point is some(found) { fitter.site(done).gives(found, fitter.sizes()) }
+    invariant every done, entry in points {
+      if entry is some(found) { fitter.site(done).gives(found, fitter.sizes()) }
     }
 
-    points.push(fitter.point(position))
+    point = fitter.point(position)
+    if point is some(found) and not found.is_finite() { fail :overflow(position) }
+    points.push(point)
   }
 
   Smoothed { points, noise: deviation, orders: options.derivatives }
@@ -112,7 +123,12 @@ pub fn Smoothed.derivative(self, order: Size) -> List<F64?> {
 
 // Estimates the standard deviation of the noise, which is taken to be independent from sample to
 // sample, and alike all along the series. Returns none if fewer than four samples are present.
-pub fn estimate_noise(samples: [F64?]) -> F64? fails Problem { noise.estimate(Series.new(samples)) }
+pub fn estimate_noise(samples: [F64?]) -> F64? fails Problem {
+  claim (succeeds or fails :overflow(_)) == all_finite(samples)
+  claim if succeeds { (result is none) == (present_count(samples) < 4) }
+
+  noise.estimate(Series.new(samples))
+}
 
 // Returns the exact Savitzky-Golay weights for samples at `offsets` from a position. Multiplying
 // each sample by its weight and adding them up gives the value of the best-fitting polynomial at

@@ -23,6 +23,7 @@ pub type Series {
 pub fn Series.new(samples: [F64?]) -> Series fails Problem {
   claim fails == samples.any(sample => sample is some(value) and not value.is_finite())
   claim if succeeds { identical(result.samples, samples) }
+  claim if succeeds { result.values.size == present_count(samples) }
 
   var values = List<F64>(), positions = List<Size>(), ranks: List<Size> = [0]
   for position, sample in samples {

@@ -1,5 +1,4 @@
 // Works out the result at one position of a series.
-import ../problem { Problem }
 import ./growth { Trial }
 import ./kernel { Kernel, Tolerance }
 import ./options { Options }
@@ -11,6 +10,8 @@ import ./window as windows { Window }
 
 // The result at one position. The derivatives are in the order in which they were requested.
 pub data Point { value: F64, derivatives: List<F64>, window: Window }
+
+pub fn Point.is_finite(self) -> Bool { @value.is_finite() and @derivatives.all(x => x.is_finite()) }
 
 pub type Smoother {
   pub readonly series: Series,
@@ -64,21 +65,11 @@ pub spec fn Smoother.site(self, position: Size) -> Site {
   Site { samples: @series.samples, options: @options, tolerance: @tolerance, position }
 }
 
-// Returns none if the position has too few present neighbors.
-pub fn Smoother.point(self, position: Size) -> Point? fails Problem {
-  claim if succeeds {
-    (result is not none)
-      == is_reportable(@series.samples, position, @options.neighborhood_size(), @options.degree)
-  }
-
-  claim if succeeds and result is some(point) {
-    point.window.start <= position < point.window.end <= @series.size()
-      and point.value.is_finite()
-      and point.derivatives.all(x => x.is_finite())
-      and point.derivatives.size == @options.derivatives.size
-  }
-
-  claim if succeeds and result is some(point) { @site(position).gives(point, @sizes()) }
+// Returns none if the position has too few present neighbors. Its numbers may have overflowed.
+pub fn Smoother.point(self, position: Size) -> Point? {
+  claim (result is not none)
+    == is_reportable(@series.samples, position, @options.neighborhood_size(), @options.degree)
+  claim if result is some(point) { @site(position).gives(point, @sizes()) }
 
   neighborhood = @options.neighborhood_size()
   if not @series.has_enough_neighbors(position, neighborhood, @options.degree) { return none }
@@ -92,7 +83,6 @@ pub fn Smoother.point(self, position: Size) -> Point? fails Problem {
     per_unit(chosen.estimates[index + 1].value, @options.derivatives[index], @options.spacing)
   })
 
-  if not (value.is_finite() and derivatives.all(x => x.is_finite())) { fail :overflow(position) }
   point = Point { value, derivatives, window: chosen.window }
   prove @site(position).is_read_from(point, @sizes()[first + accepted.size - 1])
   point

@@ -1,4 +1,4 @@
-import peaksmooth { Options, Window, smooth }
+import peaksmooth { Options, Problem, Window, smooth }
 import ./signals { sampled, with_gaps }
 
 fn fixed(size: Size) -> Options { Options { min_window: size, max_window: size } }
@@ -106,4 +106,37 @@ test "the largest options are handled without a panic" {
   }
 
   expect smooth([1.0, 1.0, none, 1.0], options).values() == [1.0, 1.0, 1.0, 1.0]
+}
+
+type Exponent = Int where -1074 <= it <= 300
+type Small = Int where 0 <= it <= 8
+
+// The claims leave out panics, and don't say how large a sample has to be to overflow.
+test "samples up to 1e100 are accepted, at degrees up to 8 and with any gaps" (
+  readings: List<(i32, Exponent)?>,
+  degree: Small,
+  radii: (Small, Small, Small?),
+) {
+  samples = readings.map(reading => reading.map(((n, exponent)) => F64(n).ldexp(exponent)))
+  (smallest, extra, reach) = radii
+  least_radius = degree.ceil_div(2)
+  options = Options {
+    degree,
+    derivatives: [degree, degree / 2],
+    spacing: each(1e-10, -1e10),
+    min_window: 2 * smallest + 1,
+    max_window: 2 * (max(smallest, least_radius) + extra) + 1,
+    neighborhood: reach.map(radius => 2 * (least_radius + radius) + 1),
+  }
+
+  expect smooth(samples, options) succeeds
+}
+
+test "a refusal's message names what to change" {
+  expect "{Problem.not_finite(4)}" == "sample 4 isn't finite. Pass none for an absent sample"
+  expect "{Problem.even_window(102)}" == "a window's size has to be odd, and 102 isn't"
+  expect "{Problem.derivative_above_degree(3)}" == "derivative 3 needs a degree of at least 3"
+  expect "{Problem.bad_spacing}".starts_with("spacing")
+  expect "{Problem.bad_threshold}".starts_with("threshold")
+  expect "{Problem.bad_noise}".starts_with("noise")
 }
