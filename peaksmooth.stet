@@ -154,5 +154,10 @@ pub fn exact_weights(offsets: [Int], degree: Size, derivative: Size = 0) -> Weig
     }
   }
 
+  // They're the least-squares weights: no others that do so have a smaller sum of squares.
+  claim if succeeds {
+    weights.ratios(result).is_least_squares(offsets, degree, derivative)
+  }
+
   weights.derive(offsets, degree, derivative)
 }

@@ -4,7 +4,7 @@
 // the fitted degree. Its *moment* for a power k is the sum of `polynomial(x) * x^k` over the
 // offsets, and it's the polynomial whose moments are all zero, except the one for the derivative's
 // order. Fraction-free Gauss-Jordan elimination (Bareiss's) finds it for every order at once.
-part fit_proofs
+part fit_proofs, least_squares_proofs
 
 import ./whole { Whole }
 
@@ -20,6 +20,39 @@ pub type Fit { pub readonly offsets: List<Int>, pub readonly degree: Size, rows:
 
 // A weight for each offset. They aren't in lowest terms.
 pub data Fractions { numerators: List<Whole>, denominator: Whole }
+
+// Any weights at all, as whole numbers of any size over one denominator.
+pub spec data Ratios { numerators: List<Int>, denominator: Int }
+
+pub spec fn Fractions.ratios(self) -> Ratios {
+  Ratios { numerators: @numerators.map(n => n.value()), denominator: @denominator.value() }
+}
+
+// Of all the weights that are exact on polynomials, the least-squares ones are those that pass the
+// least noise.
+pub spec fn Ratios.is_least_squares(self, offsets: [Int], degree: Int, order: Int) -> Bool {
+  @is_exact(offsets, degree, order) and every rival: Ratios {
+    if rival.is_exact(offsets, degree, order) { @is_as_quiet_as(rival) }
+  }
+}
+
+// Whether the weights give this derivative of each power up to the degree.
+pub spec fn Ratios.is_exact(self, offsets: [Int], degree: Int, order: Int) -> Bool {
+  @numerators.size == offsets.size and every power in 0..=degree {
+    response(@numerators, offsets, power) == derivative_at_zero(power, order) * @denominator
+  }
+}
+
+// Whether the sum of the weights' squares is at most the rival's.
+pub spec fn Ratios.is_as_quiet_as(self, rival: Ratios) -> Bool {
+  dot(@numerators, @numerators) * rival.denominator * rival.denominator
+    <= dot(rival.numerators, rival.numerators) * @denominator * @denominator
+}
+
+pub spec fn dot(xs: [Int], ys: [Int]) -> Int {
+  if xs.size == 0 or ys.size == 0 { return 0 }
+  dot(xs[..xs.size - 1], ys[..ys.size - 1]) + xs[xs.size - 1] * ys[ys.size - 1]
+}
 
 // What the weights give when they're applied to samples of `x^power` at the offsets.
 pub spec fn response(weights: [Int], offsets: [Int], power: Int) -> Int {
@@ -88,11 +121,7 @@ pub fn Fit.new(take offsets: List<Int>, degree: Size) -> Fit {
 pub fn Fit.weights(self, order: Size) -> Fractions {
   require order <= @degree
 
-  claim result.numerators.size == @offsets.size
-  claim every power in 0..=@degree {
-    response(result.numerators.map(n => n.value()), @offsets, power)
-      == derivative_at_zero(power, order) * result.denominator.value()
-  }
+  claim result.ratios().is_least_squares(@offsets, @degree, order)
 
   row = @rows[order]
   scale = factorial(order)
@@ -104,7 +133,15 @@ pub fn Fit.weights(self, order: Size) -> Fractions {
     weights_have_moment(weights, row.coefficients, scale.value(), @offsets, power)
   }
 
-  Fractions { numerators, denominator: row.moments[order] }
+  fractions = Fractions { numerators, denominator: row.moments[order] }
+  proof polynomial_weights_are_quietest(
+    fractions.ratios(),
+    row.coefficients,
+    scale.value(),
+    @offsets,
+    order,
+  )
+  fractions
 }
 
 // Returns the sum of `offset^k` for each k below `count`.

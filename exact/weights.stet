@@ -1,39 +1,39 @@
 // Exact weights as callers see them: big integers over their least common denominator.
 import big
 import ../problem { Problem }
-import ./fit { Fit, Fractions, derivative_at_zero, response }
+import ./fit { Fit, Fractions, Ratios, derivative_at_zero, dot, response }
 import ./whole { Whole }
 
 // The weight for the offset at index i is `numerators[i] / denominator`.
 pub data Weights { numerators: List<big.Integer>, denominator: big.Integer }
+
+pub spec fn ratios(weights: Weights) -> Ratios {
+  Ratios {
+    numerators: weights.numerators.map(n => n.value()),
+    denominator: weights.denominator.value(),
+  }
+}
 
 pub Weights is Shown {
   fn text(self) -> Text { "{@numerators} / {@denominator}" }
 }
 
 pub fn derive(offsets: [Int], degree: Size, derivative: Size) -> Weights fails Problem {
-  claim if succeeds {
-    every power in 0..=degree {
-      response(result.numerators.map(n => n.value()), offsets, power)
-        == derivative_at_zero(power, derivative) * result.denominator.value()
-    }
-  }
+  claim if succeeds { ratios(result).is_least_squares(offsets, degree, derivative) }
 
   if derivative > degree { fail :derivative_above_degree(derivative) }
   if Set.of(offsets).size <= degree { fail :too_few_offsets }
   fractions = Fit.new(offsets, degree).weights(derivative)
   divisor = common_divisor(fractions)
   weights = cancel(fractions, divisor)
-
-  spec before = fractions.numerators.map(n => n.value())
-  spec after = weights.numerators.map(n => n.value())
-  prove every power in 0..=degree {
-    response(after, offsets, power)
-      == derivative_at_zero(power, derivative) * weights.denominator.value()
-  } by {
-    response_scales(before, after, divisor.value(), offsets, power)
-  }
-
+  proof canceling_keeps_least_squares(
+    fractions.ratios(),
+    ratios(weights),
+    divisor.value(),
+    offsets,
+    degree,
+    derivative,
+  )
   proof response_to_one_is_sum(weights.numerators, offsets)
   weights
 }
@@ -57,6 +57,53 @@ fn common_divisor(fractions: Fractions) -> Whole {
   var divisor = fractions.denominator.to_big().magnitude
   for numerator in fractions.numerators { divisor = divisor.gcd(numerator.to_big().magnitude) }
   Whole.from_big(divisor.to_integer())
+}
+
+proof fn canceling_keeps_least_squares(
+  before: Ratios,
+  after: Ratios,
+  divisor: Int,
+  offsets: [Int],
+  degree: Int,
+  order: Int,
+) {
+  require before.is_least_squares(offsets, degree, order)
+  require divisor > 0, after.denominator * divisor == before.denominator
+  require after.numerators.size == before.numerators.size
+  require every i, n in after.numerators { n * divisor == before.numerators[i] }
+  claim after.is_least_squares(offsets, degree, order)
+
+  prove every power in 0..=degree {
+    response(after.numerators, offsets, power)
+      == derivative_at_zero(power, order) * after.denominator
+  } by {
+    response_scales(before.numerators, after.numerators, divisor, offsets, power)
+  }
+
+  squares_scale(before.numerators, after.numerators, divisor)
+  prove every rival: Ratios {
+    if before.is_as_quiet_as(rival) { after.is_as_quiet_as(rival) }
+  } by {
+    cancel_square(
+      dot(after.numerators, after.numerators) * rival.denominator * rival.denominator,
+      dot(rival.numerators, rival.numerators) * after.denominator * after.denominator,
+      divisor,
+    )
+  }
+}
+
+proof fn cancel_square(a: Int, b: Int, divisor: Int) {
+  require divisor > 0, a * divisor * divisor <= b * divisor * divisor
+  claim a <= b
+}
+
+proof fn squares_scale(before: [Int], after: [Int], divisor: Int) {
+  require before.size == after.size, every i in 0..after.size { after[i] * divisor == before[i] }
+  claim dot(after, after) * divisor * divisor == dot(before, before)
+
+  if after.size > 0 {
+    squares_scale(before[..after.size - 1], after[..after.size - 1], divisor)
+  }
 }
 
 proof fn response_scales(before: [Int], after: [Int], divisor: Int, offsets: [Int], power: Int) {

@@ -60,3 +60,23 @@ test "weights stay exact far beyond 128 bits" {
   expect exact_weights(offsets, 20, 20).denominator.magnitude.bit_length() > 128
   expect_exact_on_powers(offsets, 20, each(0, 1, 20))
 }
+
+test "weights are in lowest terms" (offsets: List<i8>, degree: Degree) {
+  if Set.of(offsets).size <= degree { return }
+  weights = exact_weights(offsets.map(offset => Int(offset)), degree, each(0..=degree))
+  var divisor = weights.denominator.magnitude
+  for numerator in weights.numerators { divisor = divisor.gcd(numerator.magnitude) }
+  expect divisor.to_u64() == 1
+}
+
+// Least-squares weights lie on a polynomial of the fitted degree, so their next differences vanish.
+test "weights of a high degree are the least-squares ones" {
+  degree = each(5..=12)
+  weights = exact_weights(List.filled_by(25, i => i - 7), degree, each(0, 1, degree))
+  var differences = weights.numerators
+  for _ in 0..=degree {
+    differences = List.filled_by(differences.size - 1, i => differences[i + 1].sub(differences[i]))
+  }
+
+  expect differences.all(difference => difference.is_zero())
+}
