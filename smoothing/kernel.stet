@@ -30,11 +30,28 @@ pub type Kernel {
 
 // Returns a kernel for each order of derivative, where 0 is the value.
 pub fn derive(take offsets: List<Int>, degree: Size, orders: [Size]) -> List<Kernel> {
+  claim result.size == orders.size
+  claim every i, order in orders {
+    result[i].is_derivative == (order > 0) and any exact: Fractions {
+      exact.ratios().is_least_squares(old offsets, degree, order)
+        and result[i].is_rounded_from(exact)
+    }
+  }
+
   fit = Fit.new(offsets, degree)
   orders.map(order => rounded(fit.weights(order), order > 0))
 }
 
+spec fn Kernel.is_rounded_from(self, exact: Fractions) -> Bool {
+  @weights.size == exact.numerators.size and every i, numerator in exact.numerators {
+    exact.denominator.value() > 0
+      and identical(@weights[i], numerator.divide_to_float(exact.denominator))
+  }
+}
+
 fn rounded(exact: Fractions, is_derivative: Bool) -> Kernel {
+  claim result.is_rounded_from(exact) and result.is_derivative == is_derivative
+
   weights = exact.numerators.map(numerator => numerator.divide_to_float(exact.denominator))
   gain = math.dot(weights, weights).sqrt()
   max_gain = math.sum_of(weights, weight => weight.abs())

@@ -1,5 +1,6 @@
-import peaksmooth { Options, Problem, Window, smooth }
-import ./signals { sampled, with_gaps }
+import math
+import peaksmooth { Options, Problem, Window, exact_weights, smooth }
+import ./signals { sampled, with_gaps, with_noise }
 
 fn fixed(size: Size) -> Options { Options { min_window: size, max_window: size } }
 
@@ -14,6 +15,24 @@ test "one size of window is the classic filter, ends included" {
   smoothed = smooth([2.0, 2.0, 5.0, 2.0, 1.0, 0.0, 1.0, 4.0, 9.0], fixed(5))
   expect_near(smoothed.values(), [1.66, 3.17, 3.54, 2.86, 0.66, 0.17, 1.0, 4.0, 9.0], 0.005)
   expect smoothed.windows().map(window => window?.start) == [0, 0, 0, 1, 2, 3, 4, 4, 4]
+}
+
+test "at degrees beyond the model's, a point is the exact weights applied to its window" {
+  degree = each(5, 8, 12)
+  samples = with_gaps(with_noise(sampled(40, _ => 0.0), 1.0), 0.05)
+  points = smooth(samples, Options { degree, derivatives: [1, degree], max_window: 25 }).points
+  for position, point in points {
+    found = point else panic("the gaps are short")
+    window = List.filled_by(found.window.size(), i => found.window.start + i)
+    offsets = window.filter(at => samples[at] is not none).map(at => at - position)
+    values = window.filter_map(at => samples[at])
+    estimates = [found.value] + found.derivatives
+    for index, order in [0, 1, degree] {
+      exact = exact_weights(offsets, degree, order)
+      weights = exact.numerators.filter_map(n => n.divide_to_float(exact.denominator))
+      expect estimates[index].is_near(math.dot(weights, values), 1e-9)
+    }
+  }
 }
 
 test "a cubic keeps its values and derivatives, at the ends and across gaps" {
