@@ -97,10 +97,6 @@ pub fn smooth(samples: [F64?], options: Options = Options {}) -> Smoothed fails 
   prove fitter.sizes() == sizes
   prove identical(fitter.tolerance, tolerance)
   for position in 0..samples.size {
-    invariant every done, entry in points {
-      if entry is some(found) { fitter.site(done).gives(found, fitter.sizes()) }
-    }
-
     point = fitter.point(position)
     if point is some(found) and not found.is_finite() { fail :overflow(position) }
     points.push(point)

@@ -81,20 +81,6 @@ proof fn canceling_keeps_least_squares(
   }
 
   squares_scale(before.numerators, after.numerators, divisor)
-  prove every rival: Ratios {
-    if before.is_as_quiet_as(rival) { after.is_as_quiet_as(rival) }
-  } by {
-    cancel_square(
-      dot(after.numerators, after.numerators) * rival.denominator * rival.denominator,
-      dot(rival.numerators, rival.numerators) * after.denominator * after.denominator,
-      divisor,
-    )
-  }
-}
-
-proof fn cancel_square(a: Int, b: Int, divisor: Int) {
-  require divisor > 0, a * divisor * divisor <= b * divisor * divisor
-  claim a <= b
 }
 
 proof fn squares_scale(before: [Int], after: [Int], divisor: Int) {

@@ -82,17 +82,3 @@ pub proof fn full_window_has_every_offset(samples: [F64?], start: Int, end: Int,
     full_window_has_every_offset(samples, start, end - 1, position)
   }
 }
-
-pub proof fn larger_window_can_fit(
-  samples: [F64?],
-  position: Int,
-  size: Int,
-  larger: Int,
-  degree: Int,
-) {
-  require can_fit(samples, position, size, degree), size <= larger
-  claim can_fit(samples, position, larger, degree)
-
-  prove window_start(samples, position, larger) <= window_start(samples, position, size)
-  prove window_end(samples, position, larger) >= window_end(samples, position, size)
-}

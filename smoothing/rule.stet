@@ -3,9 +3,7 @@
 import ./growth { Estimate, Trial, overlaps }
 import ./kernel { Tolerance }
 import ./options { Options }
-import ./presence {
-  can_fit, larger_window_can_fit, present_offsets, present_values, window_end, window_start,
-}
+import ./presence { can_fit, present_offsets, present_values, window_end, window_start }
 import ./smoother { Point }
 
 // A position, and all that its result depends on.
@@ -86,30 +84,10 @@ pub proof fn growth_stops_at(site: Site, sizes: [Size], first: Size, accepted: [
 
   claim site.stops_at(sizes, end - 1)
 
+  // A larger window holds the first one, so it can be fitted too.
   prove every step in first..end {
     can_fit(site.samples, site.position, sizes[step], site.options.degree)
-  } by {
-    larger_window_can_fit(
-      site.samples,
-      site.position,
-      sizes[first],
-      sizes[step],
-      site.options.degree,
-    )
-  }
-
-  prove every step in first..end {
-    identical(accepted[step - first].estimates, site.estimates(sizes[step]))
   }
 
   prove every step in 0..end { site.agrees_with_smaller(sizes, step) }
-  if end < sizes.size {
-    prove every i, trial in accepted {
-      if site.agrees_with_smaller(sizes, end) {
-        overlaps(trial.estimates, site.estimates(sizes[end]))
-      }
-    } by {
-      prove can_fit(site.samples, site.position, sizes[first + i], site.options.degree)
-    }
-  }
 }

@@ -136,10 +136,7 @@ proof fn ranks_find(series: Series, start: Int, end: Int) {
     == any position in start..end { is_present(series.samples, position) }
   decreases end
 
-  if start < end {
-    ranks_find(series, start, end - 1)
-    prove is_present(series.samples, end - 1) == (series.ranks[end - 1] < series.ranks[end])
-  }
+  if start < end { ranks_find(series, start, end - 1) }
 }
 
 proof fn ranks_rise(series: Series) {
