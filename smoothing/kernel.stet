@@ -14,7 +14,8 @@ pub data Tolerance {
   // Half the width of one sample's confidence interval.
   sample_margin: F64,
 
-  // A smaller sample is taken to be rounded as coarsely as one of this size.
+  // Every sample is taken to be rounded as coarsely as one of this size. If it's zero, each is
+  // rounded by its own size.
   rounding_scale: F64,
 }
 
@@ -76,11 +77,14 @@ pub fn Kernel.apply(self, values: [F64], baseline: F64, tolerance: Tolerance) ->
   value = if @is_derivative { change } else { baseline + change }
 
   // Without this, the windows over a series with no noise would disagree in their last bits.
-  rounding = math.sum_of_pairs(@weights, values, (weight, sample) => {
-    weight.abs() * (rounding_error * sample.abs() + rounding_error * baseline.abs())
-  })
+  rounding = if tolerance.rounding_scale > 0.0 {
+    2.0 * rounding_error * tolerance.rounding_scale * @max_gain
+  } else {
+    math.sum_of_pairs(@weights, values, (weight, sample) => {
+      weight.abs() * (rounding_error * sample.abs() + rounding_error * baseline.abs())
+    })
+  }
 
-  least_rounding = 2.0 * rounding_error * tolerance.rounding_scale * @max_gain
-  margin = tolerance.sample_margin * @gain + max(rounding, least_rounding) + @underflow
+  margin = tolerance.sample_margin * @gain + @underflow + rounding
   Estimate { value, low: value - margin, high: value + margin }
 }

@@ -2,8 +2,8 @@
 import ./growth { Trial }
 import ./kernel { Kernel, Tolerance }
 import ./options { Options }
-import ./rounding
 import ./presence { full_window_has_every_offset, is_reportable, window_end, window_start }
+import ./rounding
 import ./rule { Site, divided, growth_stops_at }
 import ./series { Series }
 import ./window as windows { Window }

@@ -52,6 +52,14 @@ test "so does any polynomial that's off by a few roundings of its largest sample
   expect_largest_windows(samples, roots.size)
 }
 
+test "a parabola with a spike gets the largest window wherever that misses the spike" {
+  samples = sampled(300, x => if x == 299.0 { 1e6 } else { 0.1 * x * x + 0.7 * x })
+  windows = smooth(samples, Options { derivatives: [1, 2], noise: 0.0 }).windows()
+  for position, window in windows {
+    expect window is some(used) and (used.size() == 101) == (position < 249)
+  }
+}
+
 test "huge samples elsewhere don't flatten a small peak" {
   huge_count = each(1, 700)
   small = sampled(1000, x => peak(x, 100.0, 2.0))
