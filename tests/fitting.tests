@@ -114,6 +114,12 @@ test "a result that isn't finite is refused" {
   expect smooth([0.0, 1e10, 2e10], Options { derivatives: [1], spacing: 1e-300 }) fails :overflow(0)
 }
 
+test "a window stops short of a size whose estimate overflows" {
+  smoothed = smooth([-1e308, -0.5e308, 0.0, 0.5e308, 1e308], Options { noise: 0.0 })
+  expect smoothed.windows()[0] == Window { start: 0, end: 3 }
+  expect smoothed.values()[0] == -1e308
+}
+
 test "the largest options are handled without a panic" {
   largest = 1 << 56
   expect smooth([1.0], Options { degree: largest }) fails :window_too_small(101)
