@@ -8,6 +8,9 @@
 - **How few neighbors are too few?** SPEC.md gives no number. Here a position needs `degree + 1`
   present samples in its neighborhood, which is 7 positions for the default degree. An absent sample
   also has to be in a gap that has data on both sides, and is at most half as long as that.
+- **How much rounding is still "no noise"?** A sample's error depends on how the caller worked it
+  out, which the package can't see. Here a polynomial's samples may each be off by four epsilons
+  (9e-16) of its largest one. A line like `(0.1 * i + 1e9) - 1e9` is further off, so it has noise.
 
 ## Rules that must always hold
 1. The exact smoothing weights sum to one, and the exact weights of a derivative sum to zero.
@@ -22,9 +25,11 @@
 ## Other rules
 - Intervals that only touch count as overlapping.
 - Each interval is widened by a few rounding errors, so that a polynomial with no noise gets the
-  largest window. Each of its samples may be off by four epsilons (9e-16) of the largest one, and
-  more than that is noise. If a series bends away from a polynomial by more anywhere, only a
-  window's own samples set that allowance, so a huge spike or step doesn't flatten a small peak.
+  largest window. They're the errors of its largest sample. If a series bends away from a polynomial
+  by more than that anywhere, only a window's own samples set the allowance, so a huge spike or step
+  doesn't flatten a small peak elsewhere.
+- A larger size whose estimate overflows counts as disagreeing, even over a polynomial, so the
+  position keeps the size before it. That takes samples near 1e308.
 - If the noise isn't given and fewer than four samples are present, it's reported as none and
   treated as zero.
 - A series that's shorter than a window is fitted whole, even if its length is even. An empty one

@@ -47,7 +47,7 @@ arithmetic overflows an F64.
 | `min_window`, `max_window` | 1, 101 | Odd sizes. Those between grow by about half each time, and those with too few samples are passed over. Make them equal for the classic filter. |
 | `threshold` | 2.0 | How many standard errors an interval reaches on each side. Lower keeps more detail, and more noise. |
 | `noise` | estimated | The noise's standard deviation. |
-| `neighborhood` | `2 * degree + 3` | The odd size of the window in which a position needs `degree + 1` present samples. It's cut to `max_window`. |
+| `neighborhood` | `2 * degree + 3` | The odd size of the window in which a position needs `degree + 1` present samples. An even one is refused, and an odd one above `max_window` is cut to that. |
 
 - **Ends.** A window slides inward at an end, and keeps its size. It covers `start..end`.
 - **Gaps.** A gap is filled only if it has data on both sides and is at most half as long as the
@@ -62,21 +62,41 @@ arithmetic overflows an F64.
   absent at random and 21 s if 10% are, or ten times that at degree 4. bench/main.stet measures it.
 
 ## What's proved
-These hold for every call that returns a result.
-- The exact smoothing weights sum to one, and a derivative's sum to zero. They also give the exact
-  value or derivative of every power of x up to the degree. That the derivation's divisions leave no
-  remainder, and that its denominator is positive, is checked on every call.
-- A position's window and value come from a size whose intervals overlap those of every smaller size
-  that was tried. Either it's the last size, or the next one disagrees with one of those. The list of
-  sizes, the intervals themselves and the copying of the result into `points` are only tested.
-- There's an entry for every position, and it's missing exactly when the rules above for the
-  neighborhood and for gaps say so. The neighborhood's default size is only tested.
-- Every window holds its position and lies inside the series, and every value and derivative is
-  finite.
+These hold for every call that doesn't panic. The claims are in peaksmooth.stet.
+- **Weights.** The exact smoothing weights sum to one, and a derivative's sum to zero. They give the
+  exact value or derivative of every power of x up to the degree. They're the least-squares ones at
+  every degree, since no other weights that do so have a smaller sum of squares. `smooth` gets its
+  weights by converting such ones to floats (smoothing/kernel.stet).
+- **Refusals.** `smooth` refuses a NaN or infinite sample, and options that make no sense. It accepts
+  everything else, unless the noise estimate reports an overflow, or a value or derivative from a
+  position's chosen window isn't finite. That ordinary numbers don't overflow is only tested.
+  `exact_weights` refuses only a derivative above the degree, or too few distinct offsets.
+- **Sizes.** They're odd, and rise by about half each time from `min_window` to `max_window`, or to
+  the first that covers the whole series.
+- **Windows.** Each point that `smooth` returns has a size whose intervals overlap those of every
+  smaller size that has enough samples, and so did each size before it. Either it's the last size,
+  or the next one disagrees. The value and every derivative come from that window's present samples,
+  with the weights for their offsets, and a derivative is divided by `spacing` once for each order.
+  The proof stops at the floating-point arithmetic that makes an estimate and an interval of those.
+- **Missing positions.** There's an entry for every position, and it's missing exactly when the
+  rules above for the neighborhood and for gaps say so, with a given neighborhood or the default.
+- **Results.** Every window holds its position and lies inside the series, and every value and
+  derivative is finite. The noise that's reported is the one that was used: the given one, or else
+  the estimate, which is none exactly when fewer than four samples are present.
+
+## What's checked on every call
+A failure of one of these would be a bug in the package, and would panic.
+- The derivation's divisions leave no remainder, and its denominators are positive.
+- A position that has enough neighbors has a size of window that can be fitted.
 
 ## What's only tested
-- That the weights are the least-squares ones, in lowest terms, against published tables.
-- The values, derivatives and chosen windows in floating point, against a plain model, on random
-  series and on every pattern of gaps in nine samples.
-- The noise estimate, and that peaks, steps and slopes survive.
-- That `smooth` accepts good input, and that nothing panics on it.
+- The values, derivatives, intervals and noise estimate in floating point, against a plain model.
+  That covers the defaults, random mixes of all the options up to degree 4, and every pattern of
+  gaps in nine samples. At degrees 5, 8 and 12, the values are compared with the exact weights.
+- That `values()`, `derivative(order)` and `windows()` match `points`.
+- That peaks, steps and slopes survive.
+- That a polynomial with no noise gets the largest window, and that allowing for its rounding
+  doesn't flatten a small peak in a series with a huge spike or step.
+- That the weights are in lowest terms, and match published tables.
+- That good input doesn't panic, that samples up to 1e100 don't overflow, and that a refusal gives
+  the right reason.
