@@ -55,6 +55,20 @@ test "with no noise, a spike is untouched" {
   expect smoothed.values() == samples
 }
 
+test "a spike is kept beside an absent sample" {
+  var samples = with_noise(sampled(300, x => if x == 150.0 { 100.0 } else { 0.0 }), 0.1)
+  samples[each(149, 151)] = none
+  expect at(smooth(samples).values(), 150).is_near(100.0, 0.5)
+}
+
+test "a spike is kept at any degree, and doesn't spread" {
+  truth = sampled(40, x => if x == 20.0 { 100.0 } else { 0.0 })
+  values = smooth(with_noise(truth, 0.1), Options { degree: each(0..=12), noise: 0.1 }).values()
+  for position in 0..40 {
+    expect at(values, position).is_near(at(truth, position), 0.5)
+  }
+}
+
 test "rounding doesn't stop a window from growing over a parabola" {
   offset = each(0.0, 1e9)
   samples = with_gaps(sampled(300, x => offset + 0.1 * x * x + 0.7 * x), each(0.0, 0.05))
