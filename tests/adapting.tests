@@ -89,6 +89,36 @@ test "by default, no sample is moved by more than four deviations" (
   }
 }
 
+type Degree = Int where 0 <= it <= 10
+type Radius = Int where 0 <= it <= 12
+
+// A sample's interval reaches `threshold` deviations, and no window's reaches further than that.
+test "whatever the degree and the gaps, no sample is moved by more than twice the threshold" (
+  readings: List<i16?>,
+  degree: Degree,
+  reach: Radius?,
+  noise: u8?,
+  threshold: Radius,
+) {
+  samples = readings.map(reading => reading.map(n => F64(n)))
+  options = Options {
+    degree,
+    derivatives: [0, degree],
+    max_window: 35,
+    threshold: F64(threshold) / 4.0,
+    noise: noise.map(n => F64(n)),
+    neighborhood: reach.map(radius => 2 * (degree.ceil_div(2) + radius) + 1),
+  }
+
+  smoothed = smooth(samples, options)
+  limit = 2.0 * options.threshold * (smoothed.noise else 0.0) + 1e-9
+  for position, point in smoothed.points {
+    if point is some(found) and samples[position] is some(sample) {
+      expect found.value.is_near(sample, limit) and found.derivatives[0] == found.value
+    }
+  }
+}
+
 test "the samples' unit doesn't change the windows" {
   samples = with_noise(sampled(300, x => 30.0 * peak(x, 100.0, 3.0)), 1.0)
   exponent = each(-900, 900)
