@@ -21,6 +21,8 @@
    made up beyond the data.
 5. Every position gets an answer, and its window lies inside the series and holds that position.
 6. No result is NaN or infinite. Input that can't be smoothed is refused, with the reason.
+7. Unless `min_window` is raised, no sample moves by more than `2 * threshold` deviations of the
+   noise, plus rounding. That holds at any degree, and beside gaps.
 
 ## Other rules
 - Intervals that only touch count as overlapping.

@@ -44,7 +44,7 @@ arithmetic overflows an F64.
 | `degree` | 2 | The degree of the polynomial. |
 | `derivatives` | `[]` | The orders to return, up to `degree`. Their intervals have to overlap too, so asking for one can narrow the windows. |
 | `spacing` | 1.0 | The step between samples, which sets the derivatives' units. |
-| `min_window`, `max_window` | 1, 101 | Odd sizes. Those between grow by about half each time, and those with too few samples are passed over. Make them equal for the classic filter. |
+| `min_window`, `max_window` | 1, 101 | Odd sizes. Those between grow by about half each time, and those above 1 with too few samples are passed over. Make them equal for the classic filter. |
 | `threshold` | 2.0 | How many standard errors an interval reaches on each side. Lower keeps more detail, and more noise. |
 | `noise` | estimated | The noise's standard deviation. |
 | `neighborhood` | `2 * degree + 3` | The odd size of the window in which a position needs `degree + 1` present samples. An even one is refused, and an odd one above `max_window` is cut to that. |
@@ -53,7 +53,10 @@ arithmetic overflows an F64.
 - **Gaps.** A gap is filled only if it has data on both sides and is at most half as long as the
   neighborhood, which is three samples by default. Nothing is extrapolated.
 - **Peaks** may still lose a deviation or two of the noise, since that much can't be told from
-  noise. A spike of one sample is kept too. To damp those, raise `min_window`.
+  noise. No sample moves by more than `2 * threshold` deviations, so a spike of one sample is kept
+  too. To damp those, raise `min_window`, which lifts that limit.
+- **A window of 1** is the sample itself, at any degree. It has no slope, so its derivatives come
+  from the smallest size that has enough samples.
 - **Noise** is taken to be independent and alike all along the series. Pass `noise` yourself if the
   series is very short, changes sharply almost everywhere, or mostly repeats one reading, which
   makes the estimate zero.
@@ -74,9 +77,10 @@ These hold for every call that doesn't panic. The claims are in peaksmooth.stet.
 - **Sizes.** They're odd, and rise by about half each time from `min_window` to `max_window`, or to
   the first that covers the whole series.
 - **Windows.** Each point that `smooth` returns has a size whose intervals overlap those of every
-  smaller size that has enough samples, and so did each size before it. Either it's the last size,
-  or the next one disagrees. The value and every derivative come from that window's present samples,
-  with the weights for their offsets, and a derivative is divided by `spacing` once for each order.
+  smaller size that has enough samples, and so did each size before it. If `min_window` is 1, that
+  includes the position's own sample. Either it's the last size, or the next one disagrees. The value
+  and every derivative come from that window's present samples, with the weights for their offsets,
+  apart from the derivatives of a window of 1. A derivative is divided by `spacing` once per order.
   The proof stops at the floating-point arithmetic that makes an estimate and an interval of those.
 - **Missing positions.** There's an entry for every position, and it's missing exactly when the
   rules above for the neighborhood and for gaps say so, with a given neighborhood or the default.
@@ -94,7 +98,7 @@ A failure of one of these would be a bug in the package, and would panic.
   That covers the defaults, random mixes of all the options up to degree 4, and every pattern of
   gaps in nine samples. At degrees 5, 8 and 12, the values are compared with the exact weights.
 - That `values()`, `derivative(order)` and `windows()` match `points`.
-- That peaks, steps and slopes survive.
+- That peaks, steps and slopes survive, and that no sample moves by more than its limit.
 - That a polynomial with no noise gets the largest window, and that allowing for its rounding
   doesn't flatten a small peak in a series with a huge spike or step.
 - That the weights are in lowest terms, and match published tables.

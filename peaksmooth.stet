@@ -60,6 +60,7 @@ pub fn smooth(samples: [F64?], options: Options = Options {}) -> Smoothed fails 
 
   // The sizes rise from min_window to max_window. Each window stops growing at the first size that
   // disagrees with the smaller ones, and the value and the derivatives are read from that window.
+  // A window of one sample has the derivatives of the smallest that can be fitted.
   spec sizes = growth.sizes(options.min_window, options.max_window, samples.size)
   spec used_noise = options.noise else estimate_noise(samples)
   spec tolerance = Tolerance {

@@ -47,16 +47,17 @@ spec fn is_next_size(size: Int, next: Int, largest: Int) -> Bool {
 }
 
 // Tries the steps `0..count` in turn, and returns the trials from before the first that disagrees
-// with an earlier one.
-pub fn grow(count: Size, trial_at: fn(Size) -> Trial) -> List<Trial> {
-  claim min(count, 1) <= result.size <= count
+// with an earlier one, or with the position's own sample.
+pub fn grow(sample: Estimate?, count: Size, trial_at: fn(Size) -> Trial) -> List<Trial> {
+  claim result.size <= count
+  claim every trial in result { keeps(sample, trial.estimates) }
   claim every step, trial in result { identical(trial, trial_at(step)) }
   claim every step, trial in result {
     every earlier in 0..step { overlaps(result[earlier].estimates, trial.estimates) }
   }
 
   claim if result.size < count {
-    any earlier in result {
+    not keeps(sample, trial_at(result.size).estimates) or any earlier in result {
       not overlaps(earlier.estimates, trial_at(result.size).estimates)
     }
   }
@@ -64,6 +65,7 @@ pub fn grow(count: Size, trial_at: fn(Size) -> Trial) -> List<Trial> {
   var accepted = List<Trial>()
   for step in 0..count {
     trial = trial_at(step)
+    if sample is some(own) and not own.agrees_with(trial.estimates[0]) { break }
 
     // Intervals that overlap in pairs all have a point in common.
     if not accepted.all(smaller => smaller.agrees_with(trial)) { break }
@@ -71,6 +73,11 @@ pub fn grow(count: Size, trial_at: fn(Size) -> Trial) -> List<Trial> {
   }
 
   accepted
+}
+
+// Whether the interval for the value shares a point with the sample's, if there is one.
+pub spec fn keeps(sample: Estimate?, estimates: [Estimate]) -> Bool {
+  if sample is some(own) { estimates.size > 0 and overlaps([own], [estimates[0]]) }
 }
 
 // Whether each interval of one trial shares a point with the other's for the same derivative.
@@ -84,9 +91,10 @@ fn Trial.agrees_with(self, other: Trial) -> Bool {
   claim result == overlaps(@estimates, other.estimates)
 
   for index, ours in @estimates {
-    theirs = other.estimates[index]
-    if not (ours.low <= theirs.high and theirs.low <= ours.high) { return false }
+    if not ours.agrees_with(other.estimates[index]) { return false }
   }
 
   true
 }
+
+fn Estimate.agrees_with(self, other: Estimate) -> Bool { @low <= other.high and other.low <= @high }

@@ -14,7 +14,9 @@ fn trial(intervals: [(F64, F64)]) -> Trial {
   Trial { window: Window { start: 0, end: 1 }, estimates }
 }
 
-fn accepted_count(trials: [Trial]) -> Size { grow(trials.size, step => trials[step]).size }
+fn accepted_count(trials: [Trial], sample: Estimate? = none) -> Size {
+  grow(sample, trials.size, step => trials[step]).size
+}
 
 test "growth stops at the first disagreement, even if a later size agrees again" {
   expect accepted_count([trial([(0.0, 4.0)]), trial([(5.0, 6.0)]), trial([(1.0, 2.0)])]) == 1
@@ -22,6 +24,13 @@ test "growth stops at the first disagreement, even if a later size agrees again"
 
 test "a size has to agree with all of the smaller ones, and not just the last" {
   expect accepted_count([trial([(0.0, 4.0)]), trial([(3.0, 6.0)]), trial([(5.0, 6.0)])]) == 2
+}
+
+test "every size has to agree with the sample, even the first" {
+  trials = [trial([(0.0, 4.0), (8.0, 9.0)]), trial([(1.0, 2.0), (8.0, 9.0)])]
+  expect accepted_count(trials, Estimate { value: 6.0, low: 5.0, high: 7.0 }) == 0
+  expect accepted_count(trials, Estimate { value: 4.0, low: 3.0, high: 5.0 }) == 1
+  expect accepted_count(trials, Estimate { value: 3.0, low: 2.0, high: 4.0 }) == 2
 }
 
 test "intervals that touch agree" {

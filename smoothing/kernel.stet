@@ -29,6 +29,19 @@ pub type Kernel {
   is_derivative: Bool,
 }
 
+const identity = Kernel {
+  weights: [1.0],
+  gain: 1.0,
+  max_gain: 1.0,
+  underflow: 2.0 * smallest_float,
+  is_derivative: false,
+}
+
+// Returns what a window of one sample gives. At any degree, that's the sample itself.
+pub fn of_sample(sample: F64, tolerance: Tolerance) -> Estimate {
+  identity.apply([sample], sample, tolerance)
+}
+
 // Returns a kernel for each order of derivative, where 0 is the value.
 pub fn derive(take offsets: List<Int>, degree: Size, orders: [Size]) -> List<Kernel> {
   claim result.size == orders.size

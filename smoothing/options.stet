@@ -12,7 +12,7 @@ pub data Options {
   spacing: F64 = 1.0,
 
   // The sizes of the smallest and largest windows, which are odd. The largest is above `degree`.
-  // Making them equal gives the classic filter.
+  // Making them equal gives the classic filter. At any degree, a window of 1 is the sample itself.
   min_window: Size = 1,
   max_window: Size = 101,
 

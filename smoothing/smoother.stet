@@ -1,5 +1,5 @@
 // Works out the result at one position of a series.
-import ./growth { Trial }
+import ./growth { Estimate, Trial }
 import ./kernel { Kernel, Tolerance }
 import ./options { Options }
 import ./presence { full_window_has_every_offset, is_reportable, window_end, window_start }
@@ -75,17 +75,45 @@ pub fn Smoother.point(self, position: Size) -> Point? {
   if not @series.has_enough_neighbors(position, neighborhood, @options.degree) { return none }
 
   first = @first_supported(position) else panic("the largest window holds the neighborhood")
-  accepted = growth.grow(@stencils.size - first, step => @trial(first + step, position))
+  sample = @own_sample(position)
+  accepted = growth.grow(sample, @stencils.size - first, step => @trial(first + step, position))
+  if accepted.is_empty() {
+    // The window stays at one sample. That has no slope, so the smallest fit has to supply it.
+    value = @series.next_value(position)
+    derivatives = @derivatives(value, @trial(first, position))
+    point = Point { value, derivatives, window: Window { start: position, end: position + 1 } }
+    prove @site(position).stops_at_sample(@sizes(), first)
+    prove @site(position).is_the_sample(point, @sizes()[first])
+    return point
+  }
+
   proof growth_stops_at(@site(position), @sizes(), first, accepted)
   chosen = accepted[accepted.size - 1]
   value = chosen.estimates[0].value
-  derivatives = List.filled_by(@options.derivatives.size, index => {
-    per_unit(chosen.estimates[index + 1].value, @options.derivatives[index], @options.spacing)
-  })
-
-  point = Point { value, derivatives, window: chosen.window }
+  point = Point { value, derivatives: @derivatives(value, chosen), window: chosen.window }
   prove @site(position).is_read_from(point, @sizes()[first + accepted.size - 1])
   point
+}
+
+// Returns what the window of size 1 gives, if that size is allowed and the sample is present. The
+// smallest fit can't stand in for it: beside a gap or at an odd degree, that already blunts a peak.
+fn Smoother.own_sample(self, position: Size) -> Estimate? {
+  claim identical(result, @site(position).own_sample())
+
+  if @options.min_window > 1 or not @series.supports(position, 1, 0) { return none }
+  kernel.of_sample(@series.next_value(position), @tolerance)
+}
+
+// Returns the requested derivatives, in the caller's units. The one of order 0 is the value.
+fn Smoother.derivatives(self, value: F64, fit: Trial) -> List<F64> {
+  List.filled_by(@options.derivatives.size, index => {
+    order = @options.derivatives[index]
+    if order == 0 {
+      value
+    } else {
+      per_unit(fit.estimates[index + 1].value, order, @options.spacing)
+    }
+  })
 }
 
 // Returns the first step whose window has enough samples. Each later window holds that one.

@@ -1,4 +1,4 @@
-import peaksmooth { Options, Smoothed, smooth }
+import peaksmooth { Options, Point, Smoothed, Window, smooth }
 import ./signals { peak, sampled, with_gaps, with_noise }
 
 fn at(series: [F64?], position: Size) -> F64 { series[position] else panic("it isn't missing") }
@@ -67,6 +67,18 @@ test "a spike is kept at any degree, and doesn't spread" {
   for position in 0..40 {
     expect at(values, position).is_near(at(truth, position), 0.5)
   }
+}
+
+test "a window of one sample has the derivatives of the smallest fit" {
+  samples: List<F64?> = [0.0, 0.0, 0.0, 9.0, 3.0, 0.0, 0.0]
+  options = Options { degree: 1, derivatives: [1, 0], spacing: 0.5, noise: 0.1 }
+  window = Window { start: 3, end: 4 }
+  expect smooth(samples, options).points[3] == Point { value: 9.0, derivatives: [3.0, 9.0], window }
+}
+
+test "raising min_window damps a spike" {
+  options = Options { degree: 1, min_window: 3, noise: 0.1 }
+  expect at(smooth([0.0, 0.0, 9.0, 0.0, 0.0], options).values(), 2).is_near(3.0, 1e-9)
 }
 
 test "rounding doesn't stop a window from growing over a parabola" {

@@ -110,7 +110,7 @@ test "a neighborhood that's cut fills only the gaps that its new size allows" {
 
 test "a result that isn't finite is refused" {
   expect smooth([1.0, F64.nan(), 3.0]) fails :not_finite(1)
-  expect smooth([1e308, -1e308, 1e308]) fails :overflow(0)
+  expect smooth([1e308, -1e308, 1e308], Options { min_window: 3 }) fails :overflow(0)
   expect smooth([0.0, 1e10, 2e10], Options { derivatives: [1], spacing: 1e-300 }) fails :overflow(0)
 }
 
@@ -118,6 +118,7 @@ test "a window stops short of a size whose estimate overflows" {
   smoothed = smooth([-1e308, -0.5e308, 0.0, 0.5e308, 1e308], Options { noise: 0.0 })
   expect smoothed.windows()[0] == Window { start: 0, end: 3 }
   expect smoothed.values()[0] == -1e308
+  expect smooth([1e308, -1e308, 1e308]).values() == [1e308, -1e308, 1e308]
 }
 
 test "the largest options are handled without a panic" {

@@ -113,6 +113,12 @@ fn model(samples: [F64?], position: Int, rules: Rules, noise: F64) -> Answer? {
   // These hold the intersection of all of the intervals so far.
   orders: List<Size> = [0] + rules.derivatives
   var lows = orders.map(_ => -F64.infinity()), highs = orders.map(_ => F64.infinity())
+  own = if rules.min_window == 1 { samples[position] } else { none }
+  if own is some(sample) {
+    lows[0] = sample - rules.threshold * noise - rounding_allowance
+    highs[0] = sample + rules.threshold * noise + rounding_allowance
+  }
+
   var answer: Answer? = none
   for size in sizes_of(rules) {
     (start, end) = window_of(position, size, samples.size)
@@ -132,8 +138,19 @@ fn model(samples: [F64?], position: Int, rules: Rules, noise: F64) -> Answer? {
       margin = rules.threshold * variance.sqrt() + rounding_allowance
       lows[index] = max(lows[index], estimate - margin)
       highs[index] = min(highs[index], estimate + margin)
-      if lows[index] > highs[index] { return answer }
       estimates.push(estimate)
+    }
+
+    if answer is none and lows[0] > highs[0] {
+      for index, order in orders {
+        if order == 0 { estimates[index] = sample_at(samples, position) }
+      }
+
+      return Answer { start: position, end: position + 1, estimates }
+    }
+
+    for index in 0..orders.size {
+      if lows[index] > highs[index] { return answer }
     }
 
     answer = Answer { start, end, estimates }
@@ -230,7 +247,7 @@ test "the defaults give the model's answers, at every size of window" {
     expect_agreement(with_slope, samples, Rules { derivatives: [1] })
   }
 
-  expect sizes.keys().sorted() == [3, 5, 7, 9, 13, 19, 27, 39, 57, 85, 101]
+  expect sizes.keys().sorted() == [1, 3, 5, 7, 9, 13, 19, 27, 39, 57, 85, 101]
 }
 
 type Order = Int where 0 <= it <= 4
