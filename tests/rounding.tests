@@ -70,6 +70,19 @@ test "huge samples elsewhere don't flatten a small peak" {
   expect smoothed.points[..200] == smooth(small, options).points[..200]
 }
 
+test "a peak at the foot of a slow, huge growth is kept" {
+  samples = sampled(2000, x => (x / 30.0).exp() + 5.0 * peak(x, 10.0, 1.0))
+  values = smooth(samples, Options { degree: 8, noise: 0.01 }).values()
+  expect values[10] is some(x) and x.is_near(6.4, 0.05)
+}
+
+test "a huge step across a long gap doesn't flatten a small peak" {
+  gap = List<F64?>.filled(10_000, none)
+  samples = sampled(300, x => peak(x, 150.0, 1.0)) + gap + sampled(300, _ => 1e30)
+  values = smooth(samples, Options { degree: 12, max_window: 39, noise: 0.0 }).values()
+  expect values[150] == 1.0
+}
+
 test "a decay keeps its tail, far below the rounding of its first sample" {
   values = smooth(sampled(300, x => (-x).exp()), Options { noise: 0.0 }).values()
   for position, value in values {
