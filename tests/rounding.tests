@@ -83,6 +83,35 @@ test "a huge step across a long gap doesn't flatten a small peak" {
   expect values[150] == 1.0
 }
 
+type Shape = growth | hump | ramp
+type Width = Int where 1 <= it <= 40
+type Degree = Int where 0 <= it <= 12
+
+// No polynomial of these degrees comes near any of them. Each rises from about 0 to about 1.
+fn height(shape: Shape, x: F64) -> F64 {
+  match shape {
+    :growth => (x - 80.0).exp()
+    :hump => peak(x, 50.0, 2.0)
+    :ramp => 1.0 / (1.0 + (-(x - 65.0) * 1.2).exp())
+  }
+}
+
+test "no huge feature flattens a small peak, however smooth it is" (
+  shape: Shape,
+  width: Width,
+  degree: Degree,
+  is_reversed: Bool,
+) {
+  var samples = sampled(20 + 80 * width, x => {
+    1e30 * height(shape, (x - 20.0) / F64(width)) + peak(x, 10.0, 1.0)
+  })
+
+  if is_reversed { samples.reverse() }
+  top = if is_reversed { samples.size - 11 } else { 10 }
+  values = smooth(samples, Options { degree, max_window: 19, noise: 0.001 }).values()
+  expect values[top] is some(x) and samples[top] is some(sample) and x.is_near(sample, 0.005)
+}
+
 test "a decay keeps its tail, far below the rounding of its first sample" {
   values = smooth(sampled(300, x => (-x).exp()), Options { noise: 0.0 }).values()
   for position, value in values {
