@@ -28,8 +28,8 @@
 - Intervals that only touch count as overlapping.
 - Each interval is widened by a few rounding errors, so that a polynomial with no noise gets the
   largest window. They're the errors of its largest sample. If a series bends away from a polynomial
-  by more than that anywhere, only a window's own samples set the allowance, so a huge spike or step
-  doesn't flatten a small peak elsewhere.
+  by much more than that, however slowly, only a window's own samples set the allowance. So a huge
+  spike, step or growth doesn't flatten a small peak elsewhere.
 - A larger size whose estimate overflows counts as disagreeing, even over a polynomial, so the
   position keeps the size before it. That takes samples near 1e308.
 - If the noise isn't given and fewer than four samples are present, it's reported as none and

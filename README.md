@@ -100,7 +100,7 @@ A failure of one of these would be a bug in the package, and would panic.
 - That `values()`, `derivative(order)` and `windows()` match `points`.
 - That peaks, steps and slopes survive, and that no sample moves by more than its limit.
 - That a polynomial with no noise gets the largest window, and that allowing for its rounding
-  doesn't flatten a small peak in a series with a huge spike or step.
+  doesn't flatten a small peak in a series with a huge spike, step or smooth rise.
 - That the weights are in lowest terms, and match published tables.
 - That good input doesn't panic, that samples up to 1e100 don't overflow, and that a refusal gives
   the right reason.

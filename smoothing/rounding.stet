@@ -6,28 +6,43 @@
 import ./kernel { Kernel, Tolerance }
 import ./series { Series }
 
-// Returns the size of the largest sample if the series follows a polynomial of this degree at every
-// position, to within that sample's rounding. Otherwise it returns zero.
+// Returns the size of the largest sample if the whole series follows one polynomial of this degree,
+// to within that sample's rounding. Otherwise it returns zero.
 pub fn scale(series: Series, degree: Size) -> F64 {
   var largest = 0.0
   for value in series.values { largest = max(largest, value.abs()) }
-  tolerance = Tolerance { sample_margin: 0.0, rounding_scale: largest }
-  if is_polynomial(series, degree, tolerance) { largest } else { 0.0 }
+
+  // Any smooth curve is a polynomial from close up, so it has to be one at every stride.
+  order = degree + 1
+  var stride = 1
+  while stride * order < series.values.size {
+    if not derivative_vanishes(series, order, stride, largest) { return 0.0 }
+    stride *= 2
+  }
+
+  largest
 }
 
-// Whether the derivative above `degree` could be zero in every run of `degree + 2` samples.
-fn is_polynomial(series: Series, degree: Size, tolerance: Tolerance) -> Bool {
-  order = degree + 1
+// Takes one present sample in each `stride`, and returns whether the derivative of this order could
+// be zero in every run of `order + 1` of those.
+fn derivative_vanishes(series: Series, order: Size, stride: Size, largest: F64) -> Bool {
+  count = series.values.size.ceil_div(stride)
+  positions = List.filled_by(count, index => series.positions[index * stride])
+
+  // Everything is halved, so that the distance between two samples can't overflow.
+  values = List.filled_by(count, index => series.values[index * stride] / 2.0)
+  tolerance = Tolerance { sample_margin: 0.0, rounding_scale: largest / 2.0 }
+
   var pattern = List<Int>(), kernels = List<Kernel>()
-  for last in order..series.values.size {
+  for last in order..count {
     first = last - order
-    offsets = series.positions[first..=last].map(position => position - series.positions[first])
+    offsets = positions[first..=last].map(position => position - positions[first])
     if offsets != pattern {
       kernels = kernel.derive(offsets, order, [order])
       pattern = offsets
     }
 
-    derivative = kernels[0].apply(series.values[first..=last], series.values[first], tolerance)
+    derivative = kernels[0].apply(values[first..=last], values[first], tolerance)
     if not (derivative.low <= 0.0 <= derivative.high) { return false }
   }
 

@@ -26,6 +26,13 @@ test "so does a parabola whose terms cancel, with or without gaps" {
   expect_largest_windows(with_gaps(parabola, each(0.0, 0.1)))
 }
 
+test "so does a long polynomial of a high degree, with or without gaps" {
+  degree = each(5, 8, 12)
+  samples = with_gaps(sampled(1000, i => (0.002 * i - 1.0).powi(degree) - 0.1), each(0.0, 0.01))
+  windows = smooth(samples, Options { degree, max_window: 19, noise: 0.0 }).windows()
+  expect windows.all(window => window is some(used) and used.size() == 19)
+}
+
 test "so does a line of the smallest or the largest floats" {
   unit = each(1e-320, 1e-308, 1e307)
   expect_largest_windows(sampled(300, i => (0.1 * i - 15.0) * unit))
