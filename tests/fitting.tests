@@ -121,6 +121,12 @@ test "a window stops short of a size whose estimate overflows" {
   expect smooth([1e308, -1e308, 1e308]).values() == [1e308, -1e308, 1e308]
 }
 
+test "so it does when its interval reaches infinity" {
+  extreme = each(F64.max_value(), -F64.max_value())
+  samples = sampled(20, x => if 8.0 <= x < 13.0 { extreme } else { 1.0 })
+  expect smooth(samples).values() == samples
+}
+
 test "the largest options are handled without a panic" {
   largest = 1 << 56
   expect smooth([1.0], Options { degree: largest }) fails :window_too_small(101)
