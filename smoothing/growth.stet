@@ -56,6 +56,11 @@ pub fn grow(sample: Estimate?, count: Size, trial_at: fn(Size) -> Trial) -> List
     every earlier in 0..step { overlaps(result[earlier].estimates, trial.estimates) }
   }
 
+  // A window never grows to a size that overflows.
+  claim every step in 1..result.size {
+    every estimate in result[step].estimates { estimate.value.is_finite() }
+  }
+
   claim if result.size < count {
     not keeps(sample, trial_at(result.size).estimates) or any earlier in result {
       not overlaps(earlier.estimates, trial_at(result.size).estimates)

@@ -127,6 +127,21 @@ test "so it does when its interval reaches infinity" {
   expect smooth(samples).values() == samples
 }
 
+type Halves = Int where -2 <= it <= 2
+
+test "allowing larger windows never gets a series refused" (
+  readings: List<Halves>,
+  degree: Small,
+  has_slope: Bool,
+) {
+  samples = readings.map(n => some(F64(n) * (F64.max_value() / 2.0)))
+  size = 2 * degree.ceil_div(2) + 1
+  derivatives: List<Size> = if has_slope { [min(degree, 1)] } else { [] }
+  smallest = Options { ..fixed(size), degree, derivatives, noise: each(0.0, 1e308) }
+  _ = smooth(samples, smallest) catch :overflow(_) { return }
+  expect smooth(samples, Options { ..smallest, max_window: 19 }) succeeds
+}
+
 test "the largest options are handled without a panic" {
   largest = 1 << 56
   expect smooth([1.0], Options { degree: largest }) fails :window_too_small(101)
