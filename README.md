@@ -78,9 +78,10 @@ These hold for every call that doesn't panic. The claims are in peaksmooth.stet.
   the first that covers the whole series.
 - **Windows.** Each point that `smooth` returns has a size whose intervals overlap those of every
   smaller size that has enough samples, and so did each size before it. If `min_window` is 1, that
-  includes the position's own sample. Either it's the last size, or the next one disagrees. The value
-  and every derivative come from that window's present samples, with the weights for their offsets,
-  apart from the derivatives of a window of 1. A derivative is divided by `spacing` once per order.
+  includes the position's own sample. Either it's the last size, or the next disagrees or overflows.
+  The value and every derivative come from that window's present samples, with the weights for their
+  offsets, except that a window of 1 has the derivatives of the smallest size that can be fitted. A
+  derivative is divided by `spacing` once for each order.
   The proof stops at the floating-point arithmetic that makes an estimate and an interval of those.
 - **Missing positions.** There's an entry for every position, and it's missing exactly when the
   rules above for the neighborhood and for gaps say so, with a given neighborhood or the default.

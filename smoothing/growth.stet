@@ -85,21 +85,28 @@ pub spec fn keeps(sample: Estimate?, estimates: [Estimate]) -> Bool {
   if sample is some(own) { estimates.size > 0 and overlaps([own], [estimates[0]]) }
 }
 
-// Whether each interval of one trial shares a point with the other's for the same derivative.
-pub spec fn overlaps(a: [Estimate], b: [Estimate]) -> Bool {
-  a.size == b.size and every i in 0..a.size { a[i].low <= b[i].high and b[i].low <= a[i].high }
+// Whether each interval of one trial shares a point with a larger one's for the same derivative.
+// An estimate that has overflowed has no interval.
+pub spec fn overlaps(smaller: [Estimate], larger: [Estimate]) -> Bool {
+  smaller.size == larger.size and every i in 0..smaller.size {
+    larger[i].value.is_finite()
+      and smaller[i].low <= larger[i].high
+      and larger[i].low <= smaller[i].high
+  }
 }
 
-fn Trial.agrees_with(self, other: Trial) -> Bool {
-  require @estimates.size == other.estimates.size
+fn Trial.agrees_with(self, larger: Trial) -> Bool {
+  require @estimates.size == larger.estimates.size
 
-  claim result == overlaps(@estimates, other.estimates)
+  claim result == overlaps(@estimates, larger.estimates)
 
   for index, ours in @estimates {
-    if not ours.agrees_with(other.estimates[index]) { return false }
+    if not ours.agrees_with(larger.estimates[index]) { return false }
   }
 
   true
 }
 
-fn Estimate.agrees_with(self, other: Estimate) -> Bool { @low <= other.high and other.low <= @high }
+fn Estimate.agrees_with(self, larger: Estimate) -> Bool {
+  larger.value.is_finite() and @low <= larger.high and larger.low <= @high
+}
