@@ -80,6 +80,7 @@ pub fn Smoother.point(self, position: Size) -> Point? {
   if accepted.is_empty() {
     // The window stays at one sample. That has no slope, so the smallest fit has to supply it.
     value = @series.next_value(position)
+    prove identical(some(value), @series.samples[position])
     derivatives = @derivatives(value, @trial(first, position))
     point = Point { value, derivatives, window: Window { start: position, end: position + 1 } }
     prove @site(position).stops_at_sample(@sizes(), first)
