@@ -4,13 +4,25 @@
 - **Should a derivative have a say in the window?** SPEC.md gives each position one window. Here
   the value and every requested derivative must all agree with the smaller windows, since a window
   that's chosen by the value alone flattens the slope on a peak's flank. So asking for a derivative
-  can narrow a window, and change the smoothed value a little.
+  can narrow a window, and change the smoothed value. Over pure noise at the default degree, asking
+  for both derivatives leaves 37% of the noise in the values, where asking for none leaves 15%.
 - **How few neighbors are too few?** SPEC.md gives no number. Here a position needs `degree + 1`
   present samples in its neighborhood, which is 7 positions for the default degree. An absent sample
   also has to be in a gap that has data on both sides, and is at most half as long as that.
 - **How much rounding is still "no noise"?** A sample's error depends on how the caller worked it
   out, which the package can't see. Here a polynomial's samples may each be off by four epsilons
   (9e-16) of its largest one. A line like `(0.1 * i + 1e9) - 1e9` is further off, so it has noise.
+  The price is that a peak that's below that allowance is flattened, as one of height 1 is on `x^4`
+  over 10,000 samples, whose largest is 1e16. The alternative is narrow windows near a root.
+- **Should a doubtful noise estimate be refused?** Here it's used as it is, and reported. It's the
+  median third difference, and a spike spoils four of those. So a spike of 80 in noise of 0.1 comes
+  back as 39 in a series of 11 samples, and as 14 if there's one in every 7. If most samples repeat
+  one reading, as in a padded or coarsely rounded series, it's zero and nothing is smoothed. A lower
+  quantile would help the first case and worsen the second. The other way is to insist on `noise`.
+- **Are scattered gaps and huge windows fast enough?** A window that has a gap or slides at an end
+  derives exact weights of its own, so a million samples can take minutes (README.md has the times).
+  A cache of patterns would help if gaps are rare or regular, and cost memory. Deriving in floats
+  would always help, but SPEC.md asks for exact fractions.
 
 ## Rules that must always hold
 1. The exact smoothing weights sum to one, and the exact weights of a derivative sum to zero.

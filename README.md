@@ -58,11 +58,14 @@ arithmetic overflows an F64.
 - **A window of 1** is the sample itself, at any degree. It has no slope, so its derivatives come
   from the smallest size that has enough samples.
 - **Noise** is taken to be independent and alike all along the series. Pass `noise` yourself if the
-  series is very short, changes sharply almost everywhere, or mostly repeats one reading, which
-  makes the estimate zero.
+  series has fewer than a dozen samples, or a spike in every eight or so. The estimate is then too
+  high, which flattens peaks. Pass it too if the series mostly repeats one reading, which makes the
+  estimate zero, so that nothing is smoothed.
 - **Speed.** With the default degree and windows, a million samples and their slopes take about
-  0.7 s and 100 MB. Each pattern of gaps needs its own exact weights, so that's 2 s if 0.1% are
-  absent at random and 21 s if 10% are, or ten times that at degree 4. bench/main.stet measures it.
+  1 s and 100 MB. Each window with a gap derives its own exact weights, so that's 3 s if 0.1% are
+  absent at random, 14 s if 1% are and 25 s if 10% are, or ten times that at degree 4. So does each
+  window at an end, where the time grows with the square of `max_window`. That's 0.5 s for 1,001
+  and 40 s for 10,001. bench/main.stet measures most of these.
 
 ## What's proved
 These hold for every call that doesn't panic. The claims are in peaksmooth.stet.
@@ -82,7 +85,8 @@ These hold for every call that doesn't panic. The claims are in peaksmooth.stet.
   The value and every derivative come from that window's present samples, with the weights for their
   offsets, except that a window of 1 has the derivatives of the smallest size that can be fitted. A
   derivative is divided by `spacing` once for each order.
-  The proof stops at the floating-point arithmetic that makes an estimate and an interval of those.
+  The proof stops at the floating-point arithmetic that makes an estimate and an interval of those,
+  so how wide an interval is, with its allowance for rounding, is only tested.
 - **Missing positions.** There's an entry for every position, and it's missing exactly when the
   rules above for the neighborhood and for gaps say so, with a given neighborhood or the default.
 - **Results.** Every window holds its position and lies inside the series, and every value and

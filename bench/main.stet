@@ -21,6 +21,7 @@ fn time(size: Size, gap_probability: F64, degree: Size, max_window: Size) {
 fn main() {
   time(1_000_000, 0.0, 2, 101)
   time(1_000_000, 0.001, 2, 101)
+  time(1_000_000, 0.01, 2, 101)
   time(1_000_000, 0.1, 2, 101)
   time(1_000_000, 0.0, 4, 101)
   time(100_000, 0.1, 4, 101)
