@@ -69,6 +69,20 @@ test "a spike is kept at any degree, and doesn't spread" {
   }
 }
 
+test "a peak that's cut out with a few samples around it is kept" {
+  samples: List<F64?> = each(
+    [0.0, 1.0, 11.0, 49.0, 80.0, 49.0, 11.0, 1.0, 0.0],
+    [0.1, -0.1, 0.0, 0.1, -0.1, 80.0, 0.0, 0.1, -0.1, 0.0, 0.1],
+  )
+
+  smoothed = smooth(samples)
+  for position in 0..samples.size {
+    expect at(smoothed.values(), position).is_near(at(samples, position), 1e-12)
+  }
+
+  expect smoothed.noise is none
+}
+
 test "a window of one sample has the derivatives of the smallest fit" {
   samples: List<F64?> = [0.0, 0.0, 0.0, 9.0, 3.0, 0.0, 0.0]
   options = Options { degree: 1, derivatives: [1, 0], spacing: 0.5, noise: 0.1 }
