@@ -122,7 +122,8 @@ pub fn Smoothed.derivative(self, order: Size) -> List<F64?> {
 // sample, and alike all along the series. Returns none if fewer than four samples are present.
 pub fn estimate_noise(samples: [F64?]) -> F64? fails Problem {
   claim (succeeds or fails :overflow(_)) == all_finite(samples)
-  claim if succeeds { (result is none) == (present_count(samples) < 4) }
+  claim if succeeds { (result is none) == (present_count(samples) < 20) }
+  claim if fails :overflow(_) { present_count(samples) >= 20 }
 
   noise.estimate(Series.new(samples))
 }

@@ -145,6 +145,26 @@ test "whatever the degree and the gaps, no sample is moved by more than twice th
   }
 }
 
+// Each reading comes after a gap, so a series may be long and still have few present samples.
+type Gap = Int where 0 <= it <= 3
+type FewReadings = List<(Gap, i16)> where it.size < 20
+
+test "with no noise given, no sample of a short series is moved, whatever its shape" (
+  readings: FewReadings,
+  degree: Degree,
+  orders: List<Degree>,
+  threshold: u8,
+) {
+  samples = readings.flat_map(((gap, n)) => List<F64?>.filled(gap, none) + [some(F64(n))])
+  derivatives: List<Size> = orders.first_items(3).map(order => order % (degree + 1))
+  values = smooth(samples, Options { degree, derivatives, threshold: F64(threshold) }).values()
+  for position, value in values {
+    if value is some(found) and samples[position] is some(sample) {
+      expect found.is_near(sample, 1e-9)
+    }
+  }
+}
+
 test "the samples' unit doesn't change the windows" {
   samples = with_noise(sampled(300, x => 30.0 * peak(x, 100.0, 3.0)), 1.0)
   exponent = each(-900, 900)
