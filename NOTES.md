@@ -16,7 +16,7 @@
   over 10,000 samples, whose largest is 1e16. The alternative is narrow windows near a root.
 - **Should a doubtful noise estimate be refused?** Here it's used as it is, and reported. It's the
   median third difference, and a spike spoils four of those. So a spike of 80 in noise of 0.1 comes
-  back as 39 in a series of 11 samples, and as 14 if there's one in every 7. If most samples repeat
+  back as 14 if there's one in every 7. If most samples repeat
   one reading, as in a padded or coarsely rounded series, it's zero and nothing is smoothed. A lower
   quantile would help the first case and worsen the second. The other way is to insist on `noise`.
 - **Are scattered gaps and huge windows fast enough?** A window that has a gap or slides at an end
@@ -35,6 +35,8 @@
 6. No result is NaN or infinite. Input that can't be smoothed is refused, with the reason.
 7. Unless `min_window` is raised, no sample moves by more than `2 * threshold` deviations of the
    noise, plus rounding. That holds at any degree, and beside gaps.
+8. With no `noise` given and `min_window` at 1, a series with fewer than twenty present samples has
+   none of them moved by more than rounding.
 
 ## Other rules
 - Intervals that only touch count as overlapping.
@@ -44,8 +46,8 @@
   spike, step or growth doesn't flatten a small peak elsewhere.
 - A larger size whose estimate overflows counts as disagreeing, even over a polynomial, so the
   position keeps the size before it. That takes samples near 1e308.
-- If the noise isn't given and fewer than four samples are present, it's reported as none and
-  treated as zero.
+- If the noise isn't given and fewer than twenty samples are present, it's reported as none and
+  treated as zero. A NaN or infinite sample is still refused.
 - A series that's shorter than a window is fitted whole, even if its length is even. An empty one
   gives an empty result.
 - A present sample is reported as missing too, if it has too few neighbors.

@@ -33,7 +33,7 @@ as 19.3, the classic filter of that size as 40.8, and this package as 79.1.
 | Call | What it returns |
 |-|-|
 | `smooth(samples, options)` | `points`, with a value, the derivatives and a window for each position, or none where it's missing, and the `noise` that was used. `values()`, `derivative(order)` and `windows()` give each as a series. |
-| `estimate_noise(samples)` | The noise's standard deviation, from the median third difference, or none if fewer than four samples are present. |
+| `estimate_noise(samples)` | The noise's standard deviation, from the median third difference, or none if fewer than twenty samples are present. |
 | `exact_weights(offsets, degree, derivative)` | The weights for samples at any offsets, as big integers over their least common denominator. |
 
 Each fails with a `Problem` for a NaN or infinite sample, for arguments that make no sense, or if its
@@ -57,10 +57,14 @@ arithmetic overflows an F64.
   too. To damp those, raise `min_window`, which lifts that limit.
 - **A window of 1** is the sample itself, at any degree. It has no slope, so its derivatives come
   from the smallest size that has enough samples.
-- **Noise** is taken to be independent and alike all along the series. Pass `noise` yourself if the
-  series has fewer than a dozen samples, or a spike in every eight or so. The estimate is then too
-  high, which flattens peaks. Pass it too if the series mostly repeats one reading, which makes the
-  estimate zero, so that nothing is smoothed.
+- **Short series.** The noise is estimated only if at least twenty samples are present, since fewer
+  can't tell a peak from noise. A shorter series is smoothed only if `noise` is given or
+  `min_window` is raised. Otherwise its samples come back as they are, with a noise of none.
+- **Noise** is taken to be independent and alike all along the series. A longer series needs `noise`
+  too if sharp features take up much of it, because the estimate is then too high, which flattens
+  them. They needn't be spikes: peaks of height 80 with a standard deviation of one sample, six
+  samples apart, come back as 57. Pass it also if the series mostly repeats one reading, which makes
+  the estimate zero, so that nothing is smoothed.
 - **Speed.** With the default degree and windows, a million samples and their slopes take about
   1 s and 100 MB. Each window with a gap derives its own exact weights, so that's 3 s if 0.1% are
   absent at random, 14 s if 1% are and 25 s if 10% are, or ten times that at degree 4. So does each
@@ -91,7 +95,7 @@ These hold for every call that doesn't panic. The claims are in peaksmooth.stet.
   rules above for the neighborhood and for gaps say so, with a given neighborhood or the default.
 - **Results.** Every window holds its position and lies inside the series, and every value and
   derivative is finite. The noise that's reported is the one that was used: the given one, or else
-  the estimate, which is none exactly when fewer than four samples are present.
+  the estimate, which is none exactly when fewer than twenty samples are present.
 
 ## What's checked on every call
 A failure of one of these would be a bug in the package, and would panic.
@@ -103,7 +107,8 @@ A failure of one of these would be a bug in the package, and would panic.
   That covers the defaults, random mixes of all the options up to degree 4, and every pattern of
   gaps in nine samples. At degrees 5, 8 and 12, the values are compared with the exact weights.
 - That `values()`, `derivative(order)` and `windows()` match `points`.
-- That peaks, steps and slopes survive, and that no sample moves by more than its limit.
+- That peaks, steps and slopes survive, that no sample moves by more than its limit, and that those
+  of a short series with no `noise` move by no more than rounding.
 - That a polynomial with no noise gets the largest window, and that allowing for its rounding
   doesn't flatten a small peak in a series with a huge spike, step or smooth rise.
 - That the weights are in lowest terms, and match published tables.

@@ -119,7 +119,7 @@ pub fn Smoothed.derivative(self, order: Size) -> List<F64?> {
 }
 
 // Estimates the standard deviation of the noise, which is taken to be independent from sample to
-// sample, and alike all along the series. Returns none if fewer than four samples are present.
+// sample, and alike all along the series. Returns none if fewer than twenty samples are present.
 pub fn estimate_noise(samples: [F64?]) -> F64? fails Problem {
   claim (succeeds or fails :overflow(_)) == all_finite(samples)
   claim if succeeds { (result is none) == (present_count(samples) < 20) }

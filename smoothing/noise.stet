@@ -7,11 +7,16 @@ import ./series { Series }
 
 const run_size = 4
 
+// Fewer samples than this can't tell a peak from noise, since one peak spoils most of their runs.
+const min_samples = 20
+
 // The median of the absolute value of normal noise whose standard deviation is 1.
 const normal_median = 0.6744897501960817
 
-// Returns the noise's standard deviation, or none if fewer than four samples are present.
+// Returns the noise's standard deviation, or none if too few samples are present.
 pub fn estimate(series: Series) -> F64? fails Problem {
+  if series.values.size < min_samples { return none }
+
   var guesses = List<F64>()
   for end in run_size..=series.values.size {
     start = end - run_size

@@ -83,6 +83,34 @@ test "a peak that's cut out with a few samples around it is kept" {
   expect smoothed.noise is none
 }
 
+test "smoothing takes twenty present samples, or else a given noise" {
+  twenty = sampled(20, x => x % 2.0)
+  expect smooth(twenty).noise is some(noise) and noise.is_near(1.32608, 1e-5)
+  expect at(smooth(twenty).values(), 10).is_near(0.5, 0.1)
+
+  nineteen = each(copy twenty[..19], twenty[..7] + [none] + twenty[8..])
+  smoothed = smooth(nineteen)
+  expect smoothed.noise is none
+  for position, sample in nineteen {
+    if sample is some(x) { expect at(smoothed.values(), position).is_near(x, 1e-12) }
+  }
+
+  expect at(smooth(nineteen, Options { noise: 1.0 }).values(), 10).is_near(0.5, 0.1)
+}
+
+test "a short series is smoothed if min_window is raised" {
+  smoothed = smooth([0.0, 0.0, 35.0, 0.0, 0.0], Options { min_window: 5, max_window: 5 })
+  expect at(smoothed.values(), 2).is_near(17.0, 1e-12)
+  expect smoothed.noise is none
+}
+
+// README.md warns of this.
+test "a long series that's mostly sharp peaks needs a given noise" {
+  samples = sampled(120, x => 80.0 * peak(x % 6.0, 3.0, 1.0))
+  expect at(smooth(samples).values(), 63).is_near(57.0, 0.5)
+  expect at(smooth(samples, Options { noise: 1.0 }).values(), 63).is_near(80.0, 1e-9)
+}
+
 test "a window of one sample has the derivatives of the smallest fit" {
   samples: List<F64?> = [0.0, 0.0, 0.0, 9.0, 3.0, 0.0, 0.0]
   options = Options { degree: 1, derivatives: [1, 0], spacing: 0.5, noise: 0.1 }

@@ -1,6 +1,6 @@
 import math
-import peaksmooth { Options, Problem, Window, exact_weights, smooth }
-import ./signals { sampled, with_gaps, with_noise }
+import peaksmooth { Options, Problem, Window, estimate_noise, exact_weights, smooth }
+import ./signals { repeated, sampled, with_gaps, with_noise }
 
 fn fixed(size: Size) -> Options { Options { min_window: size, max_window: size } }
 
@@ -165,6 +165,8 @@ test "samples up to 1e100 are accepted, at degrees up to 8 and with any gaps" (
   radii: (Small, Small, Small?),
 ) {
   samples = readings.map(reading => reading.map(((n, exponent)) => F64(n).ldexp(exponent)))
+  expect estimate_noise(repeated(samples, 5)) succeeds
+
   (smallest, extra, reach) = radii
   least_radius = degree.ceil_div(2)
   options = Options {

@@ -1,6 +1,6 @@
 // Compares the package with a slow, plain version in floats, which calls none of its code.
 import peaksmooth { Options, Smoothed, estimate_noise, smooth }
-import ./signals { peak, sampled, with_gaps, with_noise }
+import ./signals { peak, repeated, sampled, with_gaps, with_noise }
 
 // With no noise, two windows whose exact answers are equal would disagree in the model's last bits.
 const rounding_allowance = 1e-10
@@ -32,6 +32,8 @@ fn sizes_of(rules: Rules) -> List<Size> {
 // Measures how far each sample is from the parabola through the three before it.
 fn noise_of(samples: [F64?]) -> F64? {
   present = present_in(samples, 0, samples.size)
+  if present.size < 20 { return none }
+
   var misses = List<F64>()
   for last in 3..present.size {
     var miss = sample_at(samples, present[last]), variance = 1.0
@@ -48,7 +50,6 @@ fn noise_of(samples: [F64?]) -> F64? {
     misses.push(miss.abs() / variance.sqrt())
   }
 
-  if misses.is_empty() { return none }
   misses.sort()
   1.482602218505602 * (misses[misses.size / 2] + misses[(misses.size - 1) / 2]) / 2.0
 }
@@ -293,7 +294,7 @@ test "windows that tie with no noise give the model's answers" {
 }
 
 test "the noise estimate is the model's" (readings: List<i16?>) {
-  samples = readings.map(reading => reading.map(n => F64(n)))
+  samples = repeated(readings.map(reading => reading.map(n => F64(n))), each(1, 5))
   expect_same_noise(estimate_noise(samples), noise_of(samples))
 }
 
@@ -301,7 +302,7 @@ test "every pattern of gaps in nine samples gives the model's answers" {
   degree = each(0..=3)
   defaults = Rules { degree, derivatives: [degree] }
   given = Rules { ..defaults, max_window: 7, threshold: 1.6, noise: 0.5, neighborhood: 5 }
-  rules = each(given, defaults)
+  rules = each(given, defaults, Rules { ..defaults, noise: 1.0 })
   complete = with_noise(sampled(9, _ => 0.0), 1.0)
   for pattern in 0..512 {
     samples = List.filled_by(9, i => if ((pattern >> i) & 1) == 1 { complete[i] } else { none })
@@ -310,10 +311,11 @@ test "every pattern of gaps in nine samples gives the model's answers" {
 }
 
 test "any floats give finite results or a reason" (
-  samples: List<F64?>,
+  readings: List<F64?>,
   spacing: F64,
   degree: Degree,
 ) {
+  samples = repeated(readings, each(1, 5))
   smoothed = smooth(samples, Options { degree, derivatives: [degree], spacing }) catch problem {
     match problem {
       :not_finite(position) => expect samples[position] is some(x) and not x.is_finite()

@@ -1,5 +1,5 @@
 import peaksmooth { estimate_noise }
-import ./signals { peak, sampled, with_gaps, with_noise }
+import ./signals { peak, repeated, sampled, with_gaps, with_noise }
 
 fn noise_of(samples: [F64?]) -> F64 {
   estimate_noise(samples) else panic("there are enough samples")
@@ -19,15 +19,21 @@ test "a flat series has no noise at all" {
   expect estimate_noise(with_gaps(sampled(50, _ => 0.1), 0.3)) == 0.0
 }
 
-test "an estimate takes four samples" {
+test "an estimate takes twenty present samples" {
+  var samples = sampled(20, x => x % 2.0)
+
+  // Each third difference is 4, and its weights -1, 3, -3 and 1 have a length of the root of 20.
+  expect noise_of(samples).is_near(4.0 / F64(20).sqrt() / 0.67449, 1e-6)
+  expect estimate_noise(samples[..19]) is none
+  samples[7] = none
+  expect estimate_noise(samples) is none
   expect estimate_noise([]) is none
   expect estimate_noise([1.0, none, 2.0, 5.0, none]) is none
-
-  // The third difference is 1, and its weights -1, 3, -3 and 1 have a length of the root of 20.
-  expect noise_of([0.0, 0.0, 0.0, 1.0]).is_near(1.0 / F64(20).sqrt() / 0.67449, 1e-6)
 }
 
 test "samples that can't be measured are refused" {
   expect estimate_noise([1.0, none, each(F64.nan(), F64.infinity())]) fails :not_finite(2)
-  expect estimate_noise([none, 1e308, -1e308, 1e308, -1e308]) fails :overflow(1)
+  huge: List<F64?> = [none] + repeated([1e308, -1e308], 10)
+  expect estimate_noise(huge) fails :overflow(1)
+  expect estimate_noise(huge[..20]) is none
 }

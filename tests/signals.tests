@@ -15,6 +15,11 @@ pub fn with_noise(samples: [F64?], deviation: F64, seed: Int = 1) -> List<F64?> 
   samples.map(sample => sample.map(value => value + deviation * rng.normal()))
 }
 
+// Most generated lists are too short for a noise estimate, unless they're repeated.
+pub fn repeated(samples: [F64?], times: Size) -> List<F64?> {
+  List.filled_by(times * samples.size, position => samples[position % samples.size])
+}
+
 // Drops each sample with the given probability.
 pub fn with_gaps(samples: [F64?], probability: F64, seed: Int = 2) -> List<F64?> {
   var rng = random.new(seed)
