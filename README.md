@@ -65,6 +65,9 @@ arithmetic overflows an F64.
   them. They needn't be spikes: peaks of height 80 with a standard deviation of one sample, six
   samples apart, come back as 57. Pass it also if the series mostly repeats one reading, which makes
   the estimate zero, so that nothing is smoothed.
+- **Rounding.** A polynomial has "no noise" if each sample is off by at most four epsilons (9e-16)
+  of the largest one. So on a true polynomial, a peak below that is lost, as one of height 1 is on
+  `x^4` at degree 4 over 10,000 samples, whose largest is 1e16.
 - **Speed.** With the default degree and windows, a million samples and their slopes take about
   1 s and 100 MB. Each window with a gap derives its own exact weights, so that's 3 s if 0.1% are
   absent at random, 14 s if 1% are and 25 s if 10% are, or ten times that at degree 4. So does each
