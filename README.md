@@ -45,7 +45,7 @@ arithmetic overflows an F64.
 | `derivatives` | `[]` | The orders to return, up to `degree`. Their intervals have to overlap too, so asking for one can narrow the windows. |
 | `spacing` | 1.0 | The step between samples, which sets the derivatives' units. |
 | `min_window`, `max_window` | 1, 101 | Odd sizes. Those between grow by about half each time, and those above 1 with too few samples are passed over. Make them equal for the classic filter. |
-| `threshold` | 2.0 | How many standard errors an interval reaches on each side. Lower keeps more detail, and more noise. |
+| `threshold` | 2.0 | How many standard errors the value's interval reaches on each side. A derivative's reaches further (see below). Lower keeps more detail, and more noise. |
 | `noise` | estimated | The noise's standard deviation. |
 | `neighborhood` | `2 * degree + 3` | The odd size of the window in which a position needs `degree + 1` present samples. An even one is refused, and an odd one above `max_window` is cut to that. |
 
@@ -55,6 +55,11 @@ arithmetic overflows an F64.
 - **Peaks** may still lose a deviation or two of the noise, since that much can't be told from
   noise. No sample moves by more than `2 * threshold` deviations, so a spike of one sample is kept
   too. To damp those, raise `min_window`, which lifts that limit.
+- **Derivatives.** The interval of a derivative of order k reaches `threshold * (1 + k / 4)`
+  standard errors on each side, at every degree. By default that's 2.5 for the slope and 3 for the
+  second derivative, so noise alone seldom stops a window. The price is that the steepest slope of
+  a small peak reads somewhat lower. For a peak of height 20 with a standard deviation of two
+  samples, in noise of 1, it's truly 6.1 and reads about 4.2, where unwidened intervals give 4.6.
 - **A window of 1** is the sample itself, at any degree. It has no slope, so its derivatives come
   from the smallest size that has enough samples.
 - **Short series.** The noise is estimated only if at least twenty samples are present, since fewer
@@ -109,6 +114,8 @@ A failure of one of these would be a bug in the package, and would panic.
 - The values, derivatives, intervals and noise estimate in floating point, against a plain model.
   That covers the defaults, random mixes of all the options up to degree 4, and every pattern of
   gaps in nine samples. At degrees 5, 8 and 12, the values are compared with the exact weights.
+- How far each interval reaches, on both sides of its limit, for every order at degrees 1 to 5, 8
+  and 12. And that most windows reach the largest size over pure noise, with both derivatives.
 - That `values()`, `derivative(order)` and `windows()` match `points`.
 - That peaks, steps and slopes survive, that no sample moves by more than its limit, and that those
   of a short series with no `noise` move by no more than rounding.

@@ -20,21 +20,15 @@ pub data Tolerance {
 }
 
 // Noise in the samples comes out multiplied by `gain`, and no error by more than `max_gain`.
-// `underflow` covers what's lost among the tiniest floats.
-pub type Kernel {
-  weights: List<F64>,
-  gain: F64,
-  max_gain: F64,
-  underflow: F64,
-  is_derivative: Bool,
-}
+// `underflow` covers what's lost among the tiniest floats. `order` is the derivative's, or 0.
+pub type Kernel { weights: List<F64>, gain: F64, max_gain: F64, underflow: F64, order: Size }
 
 const identity = Kernel {
   weights: [1.0],
   gain: 1.0,
   max_gain: 1.0,
   underflow: 2.0 * smallest_float,
-  is_derivative: false,
+  order: 0,
 }
 
 // Returns what a window of one sample gives. At any degree, that's the sample itself.
@@ -46,14 +40,14 @@ pub fn of_sample(sample: F64, tolerance: Tolerance) -> Estimate {
 pub fn derive(take offsets: List<Int>, degree: Size, orders: [Size]) -> List<Kernel> {
   claim result.size == orders.size
   claim every i, order in orders {
-    result[i].is_derivative == (order > 0) and any exact: Fractions {
+    result[i].order == order and any exact: Fractions {
       exact.ratios().is_least_squares(old offsets, degree, order)
         and result[i].is_rounded_from(exact)
     }
   }
 
   fit = Fit.new(offsets, degree)
-  orders.map(order => rounded(fit.weights(order), order > 0))
+  orders.map(order => rounded(fit.weights(order), order))
 }
 
 spec fn Kernel.is_rounded_from(self, exact: Fractions) -> Bool {
@@ -63,14 +57,14 @@ spec fn Kernel.is_rounded_from(self, exact: Fractions) -> Bool {
   }
 }
 
-fn rounded(exact: Fractions, is_derivative: Bool) -> Kernel {
-  claim result.is_rounded_from(exact) and result.is_derivative == is_derivative
+fn rounded(exact: Fractions, order: Size) -> Kernel {
+  claim result.is_rounded_from(exact) and result.order == order
 
   weights = exact.numerators.map(numerator => numerator.divide_to_float(exact.denominator))
   gain = math.dot(weights, weights).sqrt()
   max_gain = math.sum_of(weights, weight => weight.abs())
   underflow = (max_gain + F64(weights.size)) * smallest_float
-  Kernel { weights, gain, max_gain, underflow, is_derivative }
+  Kernel { weights, gain, max_gain, underflow, order }
 }
 
 pub fn apply_all(
@@ -87,7 +81,7 @@ pub fn Kernel.apply(self, values: [F64], baseline: F64, tolerance: Tolerance) ->
   // The rounded weights don't quite sum to one or zero, so they're applied to the distances from
   // the baseline. Otherwise a large offset would leak into the result.
   change = math.sum_of_pairs(@weights, values, (weight, sample) => weight * (sample - baseline))
-  value = if @is_derivative { change } else { baseline + change }
+  value = if @order > 0 { change } else { baseline + change }
 
   // Without this, the windows over a series with no noise would disagree in their last bits.
   rounding = if tolerance.rounding_scale > 0.0 {
@@ -98,6 +92,8 @@ pub fn Kernel.apply(self, values: [F64], baseline: F64, tolerance: Tolerance) ->
     })
   }
 
-  margin = tolerance.sample_margin * @gain + @underflow + rounding
+  // Each derivative is one more chance for noise alone to stop a window, so its interval is wider.
+  widening = 1.0 + F64(@order) / 4.0
+  margin = tolerance.sample_margin * (widening * @gain) + @underflow + rounding
   Estimate { value, low: value - margin, high: value + margin }
 }

@@ -16,8 +16,8 @@ pub data Options {
   min_window: Size = 1,
   max_window: Size = 101,
 
-  // How many standard errors a confidence interval reaches on each side. A lower number keeps more
-  // detail, and more noise.
+  // How many standard errors the value's confidence interval reaches on each side. A derivative of
+  // order k reaches `1 + k / 4` times as many. A lower number keeps more detail, and more noise.
   threshold: F64 = 2.0,
 
   // The standard deviation of the noise. If it's none, it's estimated from the series.

@@ -48,6 +48,15 @@ test "a steep edge keeps its slope" {
   expect at(smooth(samples, Options { derivatives: [1] }).derivative(1), 200).is_near(20.0, 1.0)
 }
 
+test "asking for derivatives doesn't spoil a quiet stretch" {
+  zeros = sampled(20_000, _ => 0.0)
+  smoothed = smooth(with_noise(zeros, 1.0), Options { derivatives: [1, 2], noise: 1.0 })
+  expect window_sizes(smoothed).count(size => size == 101) >= 17_000
+  expect rms_error(smoothed.values(), zeros) < 0.25
+  expect rms_error(smoothed.derivative(1), zeros) < 0.07
+  expect rms_error(smoothed.derivative(2), zeros) < 0.35
+}
+
 test "with no noise, a spike is untouched" {
   samples = sampled(300, x => if x == 150.0 { 7.3 } else { 0.1 })
   smoothed = smooth(samples)
@@ -146,18 +155,19 @@ test "by default, no sample is moved by more than four deviations" (
 type Degree = Int where 0 <= it <= 10
 type Radius = Int where 0 <= it <= 12
 
-// A sample's interval reaches `threshold` deviations, and no window's reaches further than that.
-test "whatever the degree and the gaps, no sample is moved by more than twice the threshold" (
+// A sample's interval reaches `threshold` deviations, and no window's value reaches further.
+test "whatever the degree, gaps and derivatives, no sample moves by more than twice the threshold" (
   readings: List<i16?>,
   degree: Degree,
   reach: Radius?,
   noise: u8?,
   threshold: Radius,
+  orders: List<Degree>,
 ) {
   samples = readings.map(reading => reading.map(n => F64(n)))
   options = Options {
     degree,
-    derivatives: [0, degree],
+    derivatives: [0, degree] + orders.first_items(2).map(order => order % (degree + 1)),
     max_window: 35,
     threshold: F64(threshold) / 4.0,
     noise: noise.map(n => F64(n)),

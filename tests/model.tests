@@ -136,7 +136,8 @@ fn model(samples: [F64?], position: Int, rules: Rules, noise: F64) -> Answer? {
         variance += (weight * noise).powi(2)
       }
 
-      margin = rules.threshold * variance.sqrt() + rounding_allowance
+      margin =
+        rules.threshold * [1.0, 1.25, 1.5, 1.75, 2.0][order] * variance.sqrt() + rounding_allowance
       lows[index] = max(lows[index], estimate - margin)
       highs[index] = min(highs[index], estimate + margin)
       estimates.push(estimate)
