@@ -64,7 +64,7 @@ arithmetic overflows an F64.
   from the smallest size that has enough samples.
 - **Short series.** The noise is estimated only if at least twenty samples are present, since fewer
   can't tell a peak from noise. A shorter series is smoothed only if `noise` is given or
-  `min_window` is raised. Otherwise its samples come back as they are, with a noise of none.
+  `min_window` is raised. Otherwise its noise is none, and no sample moves by more than rounding.
 - **Noise** is taken to be independent and alike all along the series. A longer series needs `noise`
   too if sharp features take up much of it, because the estimate is then too high, which flattens
   them. They needn't be spikes: peaks of height 80 with a standard deviation of one sample, six
