@@ -14,6 +14,10 @@
    requested.
 8. With no `noise` given and `min_window` at 1, a series with fewer than twenty present samples has
    none of them moved by more than rounding.
+9. Each peak's top is clearly above its two valleys. Wherever a position is clearly above an earlier
+   and a later one of its stretch, a top lies between those two.
+10. No area counts twice. Each top is strictly between its feet, with no missing position between
+    them, and two peaks share at most a foot.
 
 ## Other rules
 - The value and every requested derivative have a say in the window, so asking for a derivative can
@@ -40,3 +44,16 @@
   is at most half as long as the neighborhood.
 - `exact_weights` counts a repeated offset as a repeated measurement.
 - Asking a result for a derivative that wasn't requested is the caller's bug, and panics.
+- A standard error that overflows gets the series refused, by `smooth` too, as rule 6 asks. That
+  takes a noise near 1e308, and a filled gap.
+- `significance` is an argument of `find_peaks`, and not one of the smoothing options. If smoothing
+  refuses the call too, its reason is the one that's given.
+- A band's allowance for rounding is its sample's. If smoothing moved the value, the allowance also
+  covers how far rounding lets it move. So equal readings on a level run tie, whatever their
+  windows, and a huge sample doesn't hide a small peak elsewhere.
+- Only bands allow for rounding. Feet and crossings compare the smoothed values as they're reported.
+- A band that's too wide for an F64 isn't refused. Nothing is clearly above or below it.
+- A flank may include another peak's foot. One that stops there isn't cut, even if it would
+  otherwise have passed the stretch's end.
+- A peak is refused, at its top, if one of its measures overflows, or a difference or sum on the way
+  to one does.
