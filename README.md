@@ -32,7 +32,7 @@ as 19.3, the classic filter of that size as 40.8, and this package as 79.1.
 
 | Call | What it returns |
 |-|-|
-| `smooth(samples, options)` | `points`, with a value, the derivatives and a window for each position, or none where it's missing, and the `noise` that was used. `values()`, `derivative(order)` and `windows()` give each as a series. |
+| `smooth(samples, options)` | `points`, with a value, its standard error, the derivatives and a window for each position, or none where it's missing, and the `noise` that was used. `values()`, `standard_errors()`, `derivative(order)` and `windows()` give each as a series. |
 | `estimate_noise(samples)` | The noise's standard deviation, from the median third difference, or none if fewer than twenty samples are present. |
 | `exact_weights(offsets, degree, derivative)` | The weights for samples at any offsets, as big integers over their least common denominator. |
 
@@ -60,6 +60,9 @@ arithmetic overflows an F64.
   second derivative, so noise alone seldom stops a window. The price is that the steepest slope of
   a small peak reads somewhat lower. For a peak of height 20 with a standard deviation of two
   samples, in noise of 1, it's truly 6.1 and reads about 4.2, where unwidened intervals give 4.6.
+- **Standard errors.** A value's is the noise times the root of the sum of its squared weights.
+  That's the noise itself for a window of 1, and zero if the noise is none. It leaves out
+  smoothing's bias, so near a peak a value can be further off than it suggests.
 - **A window of 1** is the sample itself, at any degree. It has no slope, so its derivatives come
   from the smallest size that has enough samples.
 - **Short series.** The noise is estimated only if at least twenty samples are present, since fewer

@@ -52,6 +52,7 @@ pub fn smooth(samples: [F64?], options: Options = Options {}) -> Smoothed fails 
       if point is some(found) {
         found.window.start <= position < found.window.end <= samples.size
           and found.value.is_finite()
+          and found.standard_error.is_finite()
           and found.derivatives.all(x => x.is_finite())
           and found.derivatives.size == options.derivatives.size
       }
@@ -59,11 +60,13 @@ pub fn smooth(samples: [F64?], options: Options = Options {}) -> Smoothed fails 
   }
 
   // The sizes rise from min_window to max_window. Each window stops growing at the first size that
-  // disagrees with the smaller ones, and the value and the derivatives are read from that window.
-  // A window of one sample has the derivatives of the smallest that can be fitted.
+  // disagrees with the smaller ones, and the value, its standard error and the derivatives are read
+  // from that window. A window of one sample has the noise as its standard error, and the
+  // derivatives of the smallest that can be fitted.
   spec sizes = growth.sizes(options.min_window, options.max_window, samples.size)
   spec used_noise = options.noise else estimate_noise(samples)
   spec tolerance = Tolerance {
+    noise: used_noise else 0.0,
     sample_margin: options.threshold * (used_noise else 0.0),
     rounding_scale: rounding.scale(Series.new(samples), options.degree),
   }
@@ -86,7 +89,9 @@ pub fn smooth(samples: [F64?], options: Options = Options {}) -> Smoothed fails 
     (options.noise is none and estimate_noise(samples) fails :overflow(_))
       or (is_reportable(samples, position, neighborhood, options.degree) and any due: Point {
         Site { samples, options, tolerance, position }.gives(due, sizes)
-          and (not due.value.is_finite() or due.derivatives.any(x => not x.is_finite()))
+          and (not due.value.is_finite()
+            or not due.standard_error.is_finite()
+            or due.derivatives.any(x => not x.is_finite()))
       })
   }
 
@@ -108,6 +113,9 @@ pub fn smooth(samples: [F64?], options: Options = Options {}) -> Smoothed fails 
 
 // Returns the smoothed series.
 pub fn Smoothed.values(self) -> List<F64?> { @points.map(point => point?.value) }
+
+// Returns the standard error of each smoothed value.
+pub fn Smoothed.standard_errors(self) -> List<F64?> { @points.map(point => point?.standard_error) }
 
 // Returns the window that was used at each position.
 pub fn Smoothed.windows(self) -> List<Window?> { @points.map(point => point?.window) }

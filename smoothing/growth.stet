@@ -5,7 +5,7 @@
 import ./window { Window }
 
 // An estimate and its confidence interval.
-pub data Estimate { value: F64, low: F64, high: F64 }
+pub data Estimate { value: F64, low: F64, high: F64, standard_error: F64 }
 
 // What one window gives, for the value and for each derivative.
 pub data Trial { window: Window, estimates: List<Estimate> }

@@ -9,8 +9,12 @@ test "sizes end at the first that covers the series" {
   expect sizes(5, 101, 0) == [5]
 }
 
+fn interval(low: F64, high: F64) -> Estimate {
+  Estimate { value: (low + high) / 2.0, low, high, standard_error: 0.0 }
+}
+
 fn trial(intervals: [(F64, F64)]) -> Trial {
-  estimates = intervals.map(((low, high)) => Estimate { value: (low + high) / 2.0, low, high })
+  estimates = intervals.map(((low, high)) => interval(low, high))
   Trial { window: Window { start: 0, end: 1 }, estimates }
 }
 
@@ -28,9 +32,9 @@ test "a size has to agree with all of the smaller ones, and not just the last" {
 
 test "every size has to agree with the sample, even the first" {
   trials = [trial([(0.0, 4.0), (8.0, 9.0)]), trial([(1.0, 2.0), (8.0, 9.0)])]
-  expect accepted_count(trials, Estimate { value: 6.0, low: 5.0, high: 7.0 }) == 0
-  expect accepted_count(trials, Estimate { value: 4.0, low: 3.0, high: 5.0 }) == 1
-  expect accepted_count(trials, Estimate { value: 3.0, low: 2.0, high: 4.0 }) == 2
+  expect accepted_count(trials, interval(5.0, 7.0)) == 0
+  expect accepted_count(trials, interval(3.0, 5.0)) == 1
+  expect accepted_count(trials, interval(2.0, 4.0)) == 2
 }
 
 test "intervals that touch agree" {

@@ -11,6 +11,9 @@ const smallest_float = F64.from_bits(1)
 
 // How far off the samples may be.
 pub data Tolerance {
+  // The noise's standard deviation.
+  noise: F64,
+
   // Half the width of one sample's confidence interval.
   sample_margin: F64,
 
@@ -95,5 +98,6 @@ pub fn Kernel.apply(self, values: [F64], baseline: F64, tolerance: Tolerance) ->
   // Each derivative is one more chance for noise alone to stop a window, so its interval is wider.
   widening = 1.0 + F64(@order) / 4.0
   margin = tolerance.sample_margin * (widening * @gain) + @underflow + rounding
-  Estimate { value, low: value - margin, high: value + margin }
+  standard_error = tolerance.noise * @gain
+  Estimate { value, low: value - margin, high: value + margin, standard_error }
 }

@@ -31,7 +31,7 @@ fn derivative_vanishes(series: Series, order: Size, stride: Size, largest: F64) 
 
   // Everything is halved, so that the distance between two samples can't overflow.
   values = List.filled_by(count, index => series.values[index * stride] / 2.0)
-  tolerance = Tolerance { sample_margin: 0.0, rounding_scale: largest / 2.0 }
+  tolerance = Tolerance { noise: 0.0, sample_margin: 0.0, rounding_scale: largest / 2.0 }
 
   var pattern = List<Int>(), kernels = List<Kernel>()
   for last in order..count {

@@ -54,13 +54,14 @@ pub spec fn Site.own_sample(self) -> Estimate? {
   kernel.of_sample(sample, @tolerance)
 }
 
-// Whether the point has the window of this size, and that window's value and derivatives.
+// Whether the point has the window of this size, and all of its numbers are that window's.
 pub spec fn Site.is_read_from(self, point: Point, size: Int) -> Bool {
   estimates = @estimates(size)
   point.window.start == window_start(@samples, @position, size)
     and point.window.end == window_end(@samples, @position, size)
     and @has_derivatives(point, estimates)
     and identical(point.value, estimates[0].value)
+    and identical(point.standard_error, estimates[0].standard_error)
 }
 
 // Whether the point is its own sample, with the derivatives from the window of this size.
@@ -69,6 +70,7 @@ pub spec fn Site.is_the_sample(self, point: Point, size: Int) -> Bool {
     and point.window.end == @position + 1
     and @position < @samples.size
     and identical(some(point.value), @samples[@position])
+    and identical(point.standard_error, @tolerance.noise)
     and @has_derivatives(point, @estimates(size))
 }
 

@@ -8,10 +8,13 @@ import ./rule { Site, divided, growth_stops_at }
 import ./series { Series }
 import ./window as windows { Window }
 
-// The result at one position. The derivatives are in the order in which they were requested.
-pub data Point { value: F64, derivatives: List<F64>, window: Window }
+// The result at one position. The derivatives are in the order in which they were requested. The
+// standard error is the value's, and leaves out the bias of smoothing.
+pub data Point { value: F64, derivatives: List<F64>, window: Window, standard_error: F64 }
 
-pub fn Point.is_finite(self) -> Bool { @value.is_finite() and @derivatives.all(x => x.is_finite()) }
+pub fn Point.is_finite(self) -> Bool {
+  @value.is_finite() and @standard_error.is_finite() and @derivatives.all(x => x.is_finite())
+}
 
 pub type Smoother {
   pub readonly series: Series,
@@ -44,6 +47,7 @@ pub fn Smoother.new(take series: Series, take options: Options, noise: F64) -> S
   sizes = growth.sizes(options.min_window, options.max_window, series.size())
   stencils = sizes.map(size => Stencil.new(size, series.size(), options.degree, orders))
   tolerance = Tolerance {
+    noise,
     sample_margin: options.threshold * noise,
     rounding_scale: rounding.scale(series, options.degree),
   }
@@ -82,7 +86,8 @@ pub fn Smoother.point(self, position: Size) -> Point? {
     value = @series.next_value(position)
     prove identical(some(value), @series.samples[position])
     derivatives = @derivatives(value, @trial(first, position))
-    point = Point { value, derivatives, window: Window { start: position, end: position + 1 } }
+    window = Window { start: position, end: position + 1 }
+    point = Point { value, derivatives, window, standard_error: @tolerance.noise }
     prove @site(position).stops_at_sample(@sizes(), first)
     prove @site(position).is_the_sample(point, @sizes()[first])
     return point
@@ -90,8 +95,14 @@ pub fn Smoother.point(self, position: Size) -> Point? {
 
   proof growth_stops_at(@site(position), @sizes(), first, accepted)
   chosen = accepted[accepted.size - 1]
-  value = chosen.estimates[0].value
-  point = Point { value, derivatives: @derivatives(value, chosen), window: chosen.window }
+  fit = chosen.estimates[0]
+  point = Point {
+    value: fit.value,
+    derivatives: @derivatives(fit.value, chosen),
+    window: chosen.window,
+    standard_error: fit.standard_error,
+  }
+
   prove @site(position).is_read_from(point, @sizes()[first + accepted.size - 1])
   point
 }

@@ -124,7 +124,8 @@ test "a window of one sample has the derivatives of the smallest fit" {
   samples: List<F64?> = [0.0, 0.0, 0.0, 9.0, 3.0, 0.0, 0.0]
   options = Options { degree: 1, derivatives: [1, 0], spacing: 0.5, noise: 0.1 }
   window = Window { start: 3, end: 4 }
-  expect smooth(samples, options).points[3] == Point { value: 9.0, derivatives: [3.0, 9.0], window }
+  wanted = Point { value: 9.0, derivatives: [3.0, 9.0], window, standard_error: 0.1 }
+  expect smooth(samples, options).points[3] == wanted
 }
 
 test "raising min_window damps a spike" {

@@ -17,6 +17,28 @@ test "one size of window is the classic filter, ends included" {
   expect smoothed.windows().map(window => window?.start) == [0, 0, 0, 1, 2, 3, 4, 4, 4]
 }
 
+test "a standard error is the noise times the root of the sum of the squared weights" {
+  spike: List<F64?> = [0.0, 0.0, 35.0, 0.0, 0.0]
+  errors = smooth(spike, Options { ..fixed(5), noise: 2.0 }).standard_errors()
+  expect_near(errors, [1.88225, 1.21890, 1.39386, 1.21890, 1.88225], 5e-6)
+  expect smooth(spike, fixed(5)).standard_errors() == [0.0, 0.0, 0.0, 0.0, 0.0]
+  expect smooth(spike, Options { noise: 2.0 }).standard_errors()[2] == 2.0
+}
+
+test "a window of 1 has the noise as its standard error, at any threshold" {
+  options = Options { degree: 1, noise: 2.0, threshold: each(0.0, 2.0) }
+  smoothed = smooth([0.0, 0.0, 35.0, 0.0, 0.0, none], options)
+  expect smoothed.windows()[2] == Window { start: 2, end: 3 }
+  expect smoothed.standard_errors()[2] == 2.0
+  expect smoothed.standard_errors()[5] is none
+}
+
+test "a standard error that overflows is refused" {
+  samples: List<F64?> = [1.0, 1.0, none, none, none, 1.0]
+  expect smooth(samples, Options { noise: 1e308 }) succeeds  // The gap's weights give 1.6e308.
+  expect smooth(samples, Options { noise: 1.2e308 }) fails :overflow(2)
+}
+
 test "at degrees beyond the model's, a point is the exact weights applied to its window" {
   degree = each(5, 8, 12)
   samples = with_gaps(with_noise(sampled(40, _ => 0.0), 1.0), 0.05)

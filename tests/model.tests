@@ -17,7 +17,7 @@ data Rules {
   neighborhood: Size? = none,
 }
 
-data Answer { start: Int, end: Int, estimates: List<F64> }
+data Answer { start: Int, end: Int, estimates: List<F64>, standard_error: F64 }
 
 // Each size is the largest odd one within half as much again as the last, or else the next odd one.
 fn sizes_of(rules: Rules) -> List<Size> {
@@ -148,14 +148,16 @@ fn model(samples: [F64?], position: Int, rules: Rules, noise: F64) -> Answer? {
         if order == 0 { estimates[index] = sample_at(samples, position) }
       }
 
-      return Answer { start: position, end: position + 1, estimates }
+      return Answer { start: position, end: position + 1, estimates, standard_error: noise }
     }
 
     for index in 0..orders.size {
       if lows[index] > highs[index] { return answer }
     }
 
-    answer = Answer { start, end, estimates }
+    var squares = 0.0
+    for weight in weights[0] { squares += weight * weight }
+    answer = Answer { start, end, estimates, standard_error: noise * squares.sqrt() }
   }
 
   answer
@@ -166,9 +168,11 @@ fn expect_agreement(smoothed: Smoothed, samples: [F64?], rules: Rules) {
   expect_same_noise(smoothed.noise, noise)
   expect smoothed.points.size == samples.size
   (values, windows) = (smoothed.values(), smoothed.windows())
+  standard_errors = smoothed.standard_errors()
   derivatives = rules.derivatives.map(order => smoothed.derivative(order))
   for position, point in smoothed.points {
     expect values[position] == point?.value and windows[position] == point?.window
+    expect standard_errors[position] == point?.standard_error
     for index, series in derivatives {
       expect series[position] == point.map(found => found.derivatives[index])
     }
@@ -177,6 +181,7 @@ fn expect_agreement(smoothed: Smoothed, samples: [F64?], rules: Rules) {
     expect (point is none) == (wanted is none)
     if point is some(found) and wanted is some(answer) {
       expect (found.window.start, found.window.end) == (answer.start, answer.end)
+      expect found.standard_error.is_near(answer.standard_error, 1e-6)
       estimates = [found.value] + found.derivatives
       expect estimates.size == answer.estimates.size
       for index, estimate in estimates { expect estimate.is_near(answer.estimates[index], 1e-6) }
@@ -333,6 +338,7 @@ test "any floats give finite results or a reason" (
   for point in smoothed.points {
     if point is some(found) {
       expect found.value.is_finite() and found.derivatives[0].is_finite()
+      expect found.standard_error.is_finite()
     }
   }
 }
