@@ -1,9 +1,12 @@
-// Smooths and differentiates a noisy, evenly spaced series without flattening its peaks.
+// Smooths and differentiates a noisy, evenly spaced series without flattening its peaks, and finds
+// and measures those.
 
 pub module
 
 import ./exact/fit { derivative_at_zero, response }
 import ./exact/weights
+import ./peaks/band { Band }
+import ./peaks/search
 import ./problem
 import ./smoothing/growth { is_ladder }
 import ./smoothing/kernel { Tolerance }
@@ -30,7 +33,12 @@ pub type Smoothed {
   // estimate it, it's none, and the series was treated as having no noise.
   pub readonly noise: F64?,
   orders: List<Size>,
+
+  // How far off rounding may have left each value, or zero where there's none.
+  roundings: List<F64>,
 }
+
+pub data Peak { top: Size }
 
 // Smooths a series, in which none stands for an absent sample.
 pub fn smooth(samples: [F64?], options: Options = Options {}) -> Smoothed fails Problem {
@@ -99,16 +107,21 @@ pub fn smooth(samples: [F64?], options: Options = Options {}) -> Smoothed fails 
   series = Series.new(samples)
   deviation = options.noise else noise.estimate(series)
   fitter = Smoother.new(series, options, deviation else 0.0)
-  var points = List<Point?>()
+  var points = List<Point?>(), roundings = List.filled(samples.size, 0.0)
   prove fitter.sizes() == sizes
   prove identical(fitter.tolerance, tolerance)
   for position in 0..samples.size {
-    point = fitter.point(position)
-    if point is some(found) and not found.is_finite() { fail :overflow(position) }
-    points.push(point)
+    outcome = fitter.point(position) else {
+      points.push(none)
+      continue
+    }
+
+    if not outcome.point.is_finite() { fail :overflow(position) }
+    roundings[position] = outcome.rounding
+    points.push(outcome.point)
   }
 
-  Smoothed { points, noise: deviation, orders: options.derivatives }
+  Smoothed { points, noise: deviation, orders: options.derivatives, roundings }
 }
 
 // Returns the smoothed series.
@@ -124,6 +137,26 @@ pub fn Smoothed.windows(self) -> List<Window?> { @points.map(point => point?.win
 pub fn Smoothed.derivative(self, order: Size) -> List<F64?> {
   index = @orders.find(order) else panic("this derivative wasn't in Options.derivatives")
   @points.map(point => point.map(present => present.derivatives[index]))
+}
+
+// Smooths a series, and returns its peaks in order of position. A peak has to stand out on both
+// sides by `significance` standard errors of its top, plus as many of its valley.
+pub fn find_peaks(
+  samples: [F64?],
+  options: Options = Options {},
+  significance: F64 = 5.0,
+) -> List<Peak> fails Problem {
+  smoothed = smooth(samples, options)
+  if not settings.is_magnitude(significance) { fail :bad_significance }
+
+  search.summits(smoothed.bands(significance)).map(summit => Peak { top: summit.top })
+}
+
+fn Smoothed.bands(self, significance: F64) -> List<Band?> {
+  List.filled_by(@points.size, position => {
+    point = try @points[position]
+    Band.new(point.value, point.standard_error, significance, @roundings[position])
+  })
 }
 
 // Estimates the standard deviation of the noise, which is taken to be independent from sample to

@@ -11,6 +11,7 @@ pub type Problem =
   | bad_threshold
   | bad_noise
   | too_few_offsets
+  | bad_significance
 
 pub Problem is Shown {
   fn text(self) -> Text {
@@ -25,6 +26,7 @@ pub Problem is Shown {
       :bad_threshold => "threshold has to be finite and not negative"
       :bad_noise => "noise has to be finite and not negative"
       :too_few_offsets => "a fit needs more distinct offsets than its degree"
+      :bad_significance => "significance has to be finite and not negative"
     }
   }
 }

@@ -4,8 +4,9 @@
 // polynomial can't follow. That shows when its interval leaves those of the smaller windows.
 import ./window { Window }
 
-// An estimate and its confidence interval.
-pub data Estimate { value: F64, low: F64, high: F64, standard_error: F64 }
+// An estimate and its confidence interval. `rounding` is how much of the interval's reach is an
+// allowance for rounding.
+pub data Estimate { value: F64, low: F64, high: F64, standard_error: F64, rounding: F64 }
 
 // What one window gives, for the value and for each derivative.
 pub data Trial { window: Window, estimates: List<Estimate> }

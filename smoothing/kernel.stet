@@ -98,6 +98,11 @@ pub fn Kernel.apply(self, values: [F64], baseline: F64, tolerance: Tolerance) ->
   // Each derivative is one more chance for noise alone to stop a window, so its interval is wider.
   widening = 1.0 + F64(@order) / 4.0
   margin = tolerance.sample_margin * (widening * @gain) + @underflow + rounding
-  standard_error = tolerance.noise * @gain
-  Estimate { value, low: value - margin, high: value + margin, standard_error }
+  Estimate {
+    value,
+    low: value - margin,
+    high: value + margin,
+    standard_error: tolerance.noise * @gain,
+    rounding: @underflow + rounding,
+  }
 }

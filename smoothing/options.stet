@@ -61,7 +61,7 @@ fn validate_window(size: Size, degree: Size) fails Problem {
   if size <= degree { fail :window_too_small(size) }
 }
 
-fn is_magnitude(x: F64) -> Bool { x.is_finite() and x >= 0.0 }
+pub fn is_magnitude(x: F64) -> Bool { x.is_finite() and x >= 0.0 }
 
 pub fn Options.neighborhood_size(self) -> Size {
   min(@neighborhood else (2 * @degree + 3), @max_window)

@@ -16,6 +16,9 @@ pub fn Point.is_finite(self) -> Bool {
   @value.is_finite() and @standard_error.is_finite() and @derivatives.all(x => x.is_finite())
 }
 
+// A point, and how far off rounding may have left its value.
+pub data Outcome { point: Point, rounding: F64 }
+
 pub type Smoother {
   pub readonly series: Series,
   pub readonly options: Options,
@@ -70,10 +73,10 @@ pub spec fn Smoother.site(self, position: Size) -> Site {
 }
 
 // Returns none if the position has too few present neighbors. Its numbers may have overflowed.
-pub fn Smoother.point(self, position: Size) -> Point? {
+pub fn Smoother.point(self, position: Size) -> Outcome? {
   claim (result is not none)
     == is_reportable(@series.samples, position, @options.neighborhood_size(), @options.degree)
-  claim if result is some(point) { @site(position).gives(point, @sizes()) }
+  claim if result is some(outcome) { @site(position).gives(outcome.point, @sizes()) }
 
   neighborhood = @options.neighborhood_size()
   if not @series.has_enough_neighbors(position, neighborhood, @options.degree) { return none }
@@ -90,7 +93,7 @@ pub fn Smoother.point(self, position: Size) -> Point? {
     point = Point { value, derivatives, window, standard_error: @tolerance.noise }
     prove @site(position).stops_at_sample(@sizes(), first)
     prove @site(position).is_the_sample(point, @sizes()[first])
-    return point
+    return Outcome { point, rounding: @sample_near(position).rounding }
   }
 
   proof growth_stops_at(@site(position), @sizes(), first, accepted)
@@ -104,7 +107,19 @@ pub fn Smoother.point(self, position: Size) -> Point? {
   }
 
   prove @site(position).is_read_from(point, @sizes()[first + accepted.size - 1])
-  point
+  Outcome { point, rounding: rounding_of(fit, @sample_near(position)) }
+}
+
+// A value that's still its sample is only as rounded as that is. So the positions of a level run
+// get equal allowances, and tie, though their windows differ. Any other value may have moved by
+// both allowances, and covering that too keeps ripples of that size from being taken for peaks.
+fn rounding_of(fit: Estimate, sample: Estimate) -> F64 {
+  if fit.value == sample.value { sample.rounding } else { fit.rounding + 2.0 * sample.rounding }
+}
+
+// Returns the position's sample, or the next present one.
+fn Smoother.sample_near(self, position: Size) -> Estimate {
+  kernel.of_sample(@series.next_value(position), @tolerance)
 }
 
 // Returns what the window of size 1 gives, if that size is allowed and the sample is present. The
@@ -113,7 +128,7 @@ fn Smoother.own_sample(self, position: Size) -> Estimate? {
   claim identical(result, @site(position).own_sample())
 
   if @options.min_window > 1 or not @series.supports(position, 1, 0) { return none }
-  kernel.of_sample(@series.next_value(position), @tolerance)
+  @sample_near(position)
 }
 
 // Returns the requested derivatives, in the caller's units. The one of order 0 is the value.

@@ -1,5 +1,9 @@
 // Series for the tests to share.
+import peaksmooth { Options }
 import random
+
+// With these, every value is its sample, and every standard error is 1.
+pub const unsmoothed = Options { degree: 0, max_window: 1, noise: 1.0 }
 
 pub fn sampled(size: Size, signal: fn(F64) -> F64) -> List<F64?> {
   List.filled_by(size, position => some(signal(F64(position))))

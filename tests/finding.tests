@@ -1,0 +1,74 @@
+// Which peaks are found.
+import peaksmooth { Options, Problem, find_peaks }
+import ./signals { peak, sampled, unsmoothed, with_noise }
+
+fn tops(samples: [F64?], options: Options = Options {}, significance: F64 = 5.0) -> List<Size> {
+  find_peaks(samples, options, significance).map(found => found.top)
+}
+
+test "bands that touch make no peak" {
+  expect find_peaks([0.0, 10.0, 0.0], unsmoothed).is_empty()
+  expect find_peaks([0.0, 10.0, 0.0], unsmoothed, significance: 4.0).size == 1
+  expect find_peaks([0.0, 10.5, 0.0], unsmoothed).size == 1
+}
+
+test "only a clear dip splits a peak in two" {
+  expect tops([0.0, 30.0, 21.0, 29.0, 0.0], unsmoothed) == [1]
+  expect tops([0.0, 30.0, 18.0, 29.0, 0.0], unsmoothed) == [1, 3]
+}
+
+test "missing positions split a series, and a filled gap doesn't" {
+  expect tops([0.0, 7.0, 12.0, 15.0, none, 15.0, 12.0, 7.0, 0.0]) == [4]
+  expect tops([0.0, 7.0, 12.0, 15.0, none, none, none, none, 15.0, 12.0, 7.0, 0.0]) == []
+  expect tops([0.0, 2.0, 10.0, 4.0, none, none, none, none, 3.0, 8.0, 1.0, 0.0]) == [2, 9]
+}
+
+test "a level, a step, a dip and a line have no peaks" {
+  expect tops([]) == []
+  expect tops(sampled(30, _ => 5.0)) == []
+  expect tops(sampled(30, i => if i < 15.0 { 0.0 } else { 9.0 })) == []
+  expect tops([9.0, 4.0, 1.0, 0.0, 1.0, 4.0, 9.0]) == []
+  expect tops(sampled(300, i => 0.1 * i - 15.0), Options { noise: 0.0 }) == []
+}
+
+test "noise alone has at most one peak in 100,000 samples" {
+  expect tops(with_noise(sampled(100_000, _ => 0.0), 1.0, each(1, 2, 3))).size <= 1
+}
+
+test "with zero noise, a small bump is a peak, even in a series with a huge one" {
+  samples = sampled(60, i => if i == 10.0 { 1e30 } else if i == 40.0 { 1.0 + 1e-12 } else { 1.0 })
+  expect tops(samples, Options { noise: 0.0 }) == [10, 40]
+}
+
+test "rounding makes no peaks in a level, or in a smoothed cycle" {
+  expect tops(sampled(50, i => (0.3 + 0.1 * i) - 0.1 * i + 5.0), Options { noise: 0.0 }) == []
+
+  cycle = sampled(50, i => [0.1, 0.7, -0.3, -0.9, 0.4][i.to_int_clamped() % 5])
+  expect tops(cycle, Options { degree: 0, min_window: 5, max_window: 5, noise: 0.0 }) == []
+}
+
+// Smoothing may move a sample by a few roundings, so it rings where a tail fades into the level.
+test "nor in the tails of a peak with no noise" {
+  (level, width) = (each(0.0, 1.0, -1e6), each(1.0, 3.0, 10.0))
+  samples = sampled(300, i => level + peak(i, 150.0, width))
+  expect tops(samples, Options { degree: each(0, 2, 4), noise: 0.0 }) == [150]
+}
+
+test "a level top is at its first position, whatever the windows over it" {
+  samples = sampled(60, i => if 20.0 <= i < 40.0 { 0.7 } else { 0.1 })
+  expect tops(samples, Options { degree: each(0..=4) }) == [20]
+}
+
+test "a significance has to be finite and not negative" {
+  expect find_peaks([], significance: each(-1.0, F64.nan(), F64.infinity())) fails :bad_significance
+  expect "{Problem.bad_significance}" == "significance has to be finite and not negative"
+  expect tops([0.0, 0.1, 0.0], unsmoothed, 0.0) == [1]
+  expect tops([0.0, 1e300, 0.0], Options { noise: 2.0 }, F64.max_value()) == []
+}
+
+test "what smoothing refuses is refused alike" {
+  significance = each(5.0, -1.0)
+  expect find_peaks([1.0, F64.nan(), 3.0], significance: significance) fails :not_finite(1)
+  expect find_peaks([], Options { max_window: 100 }, significance) fails :even_window(100)
+  expect find_peaks([1e308, -1e308, 1e308], Options { min_window: 3 }) fails :overflow(0)
+}
