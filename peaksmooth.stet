@@ -6,6 +6,8 @@ pub module
 import ./exact/fit { derivative_at_zero, response }
 import ./exact/weights
 import ./peaks/band { Band }
+import ./peaks/feet { Extent }
+import ./peaks/profile { Profile }
 import ./peaks/search
 import ./problem
 import ./smoothing/growth { is_ladder }
@@ -38,7 +40,7 @@ pub type Smoothed {
   roundings: List<F64>,
 }
 
-pub data Peak { top: Size }
+pub data Peak { top: Size, left_foot: Size, right_foot: Size }
 
 // Smooths a series, in which none stands for an absent sample.
 pub fn smooth(samples: [F64?], options: Options = Options {}) -> Smoothed fails Problem {
@@ -149,7 +151,12 @@ pub fn find_peaks(
   smoothed = smooth(samples, options)
   if not settings.is_magnitude(significance) { fail :bad_significance }
 
-  search.summits(smoothed.bands(significance)).map(summit => Peak { top: summit.top })
+  values = smoothed.values()
+  profile = Profile { samples, values }
+  extents = search.summits(smoothed.bands(significance)).map(summit => Extent.new(profile, summit))
+  extents.map(extent => {
+    Peak { top: extent.top, left_foot: extent.left_foot, right_foot: extent.right_foot }
+  })
 }
 
 fn Smoothed.bands(self, significance: F64) -> List<Band?> {
