@@ -6,7 +6,9 @@ pub module
 import ./exact/fit { derivative_at_zero, response }
 import ./exact/weights
 import ./peaks/band { Band }
+import ./peaks/baseline
 import ./peaks/feet { Extent }
+import ./peaks/measure
 import ./peaks/profile { Profile }
 import ./peaks/search
 import ./problem
@@ -22,6 +24,7 @@ import ./smoothing/smoother { Smoother }
 import ./smoothing/window
 
 pub type Options = settings.Options
+pub type Peak = measure.Peak
 pub type Point = smoother.Point
 pub type Problem = problem.Problem
 pub type Weights = weights.Weights
@@ -39,8 +42,6 @@ pub type Smoothed {
   // How far off rounding may have left each value, or zero where there's none.
   roundings: List<F64>,
 }
-
-pub data Peak { top: Size, left_foot: Size, right_foot: Size }
 
 // Smooths a series, in which none stands for an absent sample.
 pub fn smooth(samples: [F64?], options: Options = Options {}) -> Smoothed fails Problem {
@@ -154,9 +155,11 @@ pub fn find_peaks(
   values = smoothed.values()
   profile = Profile { samples, values }
   extents = search.summits(smoothed.bands(significance)).map(summit => Extent.new(profile, summit))
-  extents.map(extent => {
-    Peak { top: extent.top, left_foot: extent.left_foot, right_foot: extent.right_foot }
-  })
+  baselines = baseline.under_each(profile, extents)
+  List.filled_by(
+    extents.size,
+    i => measure.peak(profile, extents[i], baselines[i], options.spacing),
+  )
 }
 
 fn Smoothed.bands(self, significance: F64) -> List<Band?> {

@@ -24,3 +24,85 @@ test "a level valley is at its first position, whatever the windows over it" {
   samples = sampled(40, i => if i == 20.0 { 10.0 } else { level })
   expect feet(samples, Options { degree: each(0..=4) }) == [(17, 21)]
 }
+
+// Expects a peak's left foot, top and right foot, and then its baseline, height and area.
+fn expect_peak(found: Peak, positions: (Size, Size, Size), measures: [F64; 3], is_cut: Bool) {
+  expect (found.left_foot, found.top, found.right_foot) == positions
+  for index, measure in [found.baseline, found.height, found.area] {
+    expect measure.is_near(measures[index], 5e-6)
+  }
+
+  expect found.is_cut == is_cut
+}
+
+fn only_peak(samples: [F64?], options: Options = Options {}) -> Peak {
+  peaks = find_peaks(samples, options)
+  expect peaks.size == 1
+  peaks[0]
+}
+
+const on_a_slope: List<F64?> = [
+  0.0, 1.0, 2.0, 3.0, 4.0, 5.0, 6.0, 11.0, 28.0, 17.0, 10.0, 11.0, 12.0,
+]
+
+test "a peak on a slope is measured above that slope" {
+  size = each(13, 12)
+  found = only_peak(on_a_slope[..size])
+  expect_peak(found, (5, 8, 10), [8.0, 20.0, 32.0], size == 12)
+}
+
+test "the spacing scales the measures along the series, and no position" {
+  found = only_peak(on_a_slope, Options { spacing: -0.5 })
+  expect_peak(found, (5, 8, 10), [8.0, 20.0, 16.0], false)
+}
+
+const pair: List<F64?> = [3.0, 2.0, 1.0, 0.0, 10.0, 40.0, 16.0, 24.0, 10.0, 0.0, 1.0, 2.0, 3.0]
+
+test "peaks that share a foot share a baseline" {
+  [first, second] = find_peaks(pair) else panic("there are two")
+  expect_peak(first, (3, 5, 6), [1.0, 39.0, 55.0], false)
+  expect_peak(second, (6, 7, 9), [1.0, 23.0, 39.0], false)
+}
+
+test "a whole group is cut if either flank is" {
+  samples = each(copy pair[2..], copy pair[..11])
+  expect find_peaks(samples).map(found => found.is_cut) == [true, true]
+}
+
+test "a dip that isn't clear stays in one peak's area" {
+  found = only_peak([0.0, 30.0, 21.0, 29.0, 0.0], unsmoothed)
+  expect_peak(found, (0, 1, 4), [0.0, 30.0, 80.0], true)
+
+  split = find_peaks([0.0, 30.0, 18.0, 29.0, 0.0], unsmoothed)
+  expect split.map(part => (part.top, part.area)) == [(1, 39.0), (3, 38.0)]
+}
+
+test "a filled gap is read by its smoothed value" {
+  found = only_peak([0.0, 7.0, 12.0, 15.0, none, 15.0, 12.0, 7.0, 0.0])
+  expect_peak(found, (0, 4, 8), [0.0, 16.0, 84.0], true)
+}
+
+test "a flank stops at a missing position" {
+  samples: List<F64?> = [0.0, 2.0, 10.0, 4.0, none, none, none, none, 3.0, 8.0, 1.0, 0.0]
+  [first, second] = find_peaks(samples) else panic("there are two")
+  expect_peak(first, (0, 2, 3), [2.66667, 7.33333, 8.0], true)
+  expect_peak(second, (8, 9, 11), [2.0, 6.0, 6.0], true)
+}
+
+// The first peak's right flank would reach 14, past the end, but the second's foot is at 9.
+test "a flank stops at another peak's foot, and that doesn't cut it" {
+  broad: List<F64?> = [1.0, 0.0, 40.0, 39.0, 38.0, 37.0, 36.0, 35.0, 0.0]
+  samples = broad + [1.0, 2.0, 3.0, 50.0, 0.0]
+  expect feet(samples, unsmoothed) == [(1, 8), (9, 13)]
+  expect_peak(find_peaks(samples, unsmoothed)[0], (1, 2, 8), [0.5, 39.5, 221.5], false)
+  expect_peak(find_peaks(samples.reversed(), unsmoothed)[1], (5, 11, 12), [0.5, 39.5, 221.5], false)
+}
+
+test "a measure that overflows is refused, and a large one that fits isn't" {
+  expect find_peaks([-1e308, 1e308, -1e308]) fails :overflow(1)
+  expect find_peaks([0.0, 1e308, 1e308, 0.0]) fails :overflow(1)
+  expect find_peaks([0.0, 1e10, 0.0], Options { spacing: 1e300 }) fails :overflow(1)
+
+  found = only_peak([1.5e308, 1.5e308, 1.5e308, 1.75e308, 1.5e308, 1.5e308])
+  expect found.baseline == 1.5e308 and found.area == 1.75e308 - 1.5e308
+}
