@@ -18,6 +18,11 @@ pub data Peak {
   // negative.
   area: F64,
 
+  // The distance between the crossings of half the height, and their middle, in the spacing's
+  // units. Both are none if the height isn't positive, or a side doesn't fall that far by its foot.
+  width: F64?,
+  center: F64?,
+
   // Whether the series' end or a missing position shortened a flank of this peak's group, so that
   // its baseline rests on fewer readings.
   is_cut: Bool,
@@ -25,13 +30,25 @@ pub data Peak {
 
 pub fn peak(profile: Profile, extent: Extent, baseline: Baseline, spacing: F64) -> Peak
     fails Problem {
+  height = excess(profile, baseline, extent.top)
+  left = crossing(profile, baseline, extent.top, extent.left_foot)
+  right = crossing(profile, baseline, extent.top, extent.right_foot)
+
+  var width: F64? = none, center: F64? = none
+  if left is some(before) and right is some(after) {
+    width = (before + after) * spacing.abs()
+    center = (F64(extent.top) + (after - before) / 2.0) * spacing
+  }
+
   found = Peak {
     top: extent.top,
     left_foot: extent.left_foot,
     right_foot: extent.right_foot,
     baseline: baseline.at(extent.top),
-    height: profile.value(extent.top) - baseline.at(extent.top),
+    height,
     area: area(profile, extent, baseline) * spacing.abs(),
+    width,
+    center,
     is_cut: baseline.is_cut(),
   }
 
@@ -40,7 +57,38 @@ pub fn peak(profile: Profile, extent: Extent, baseline: Baseline, spacing: F64) 
 }
 
 fn Peak.is_finite(self) -> Bool {
-  @baseline.is_finite() and @height.is_finite() and @area.is_finite()
+  @baseline.is_finite()
+    and @height.is_finite()
+    and @area.is_finite()
+    and (@width is none or @width is some(width) and width.is_finite())
+    and (@center is none or @center is some(center) and center.is_finite())
+}
+
+// How far the smoothed value is above the baseline.
+fn excess(profile: Profile, baseline: Baseline, position: Size) -> F64 {
+  profile.value(position) - baseline.at(position)
+}
+
+// Returns how far from the top, toward this foot, the smoothed values cross half the height.
+fn crossing(profile: Profile, baseline: Baseline, top: Size, foot: Size) -> F64? fails Problem {
+  height = excess(profile, baseline, top)
+  if height <= 0.0 { return none }
+
+  (half, direction) = (height / 2.0, if foot < top { -1 } else { 1 })
+  var inner = height
+  for steps in 1..=(foot - top).abs() {
+    outer = excess(profile, baseline, top + direction * steps)
+    if outer <= half {
+      // An infinite drop would give a finite crossing, in the wrong place.
+      drop = inner - outer
+      if not drop.is_finite() { fail :overflow(top) }
+      return F64(steps - 1) + (inner - half) / drop
+    }
+
+    inner = outer
+  }
+
+  none
 }
 
 // This is the trapezoid rule, in which each foot counts half.

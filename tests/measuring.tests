@@ -35,6 +35,11 @@ fn expect_peak(found: Peak, positions: (Size, Size, Size), measures: [F64; 3], i
   expect found.is_cut == is_cut
 }
 
+fn expect_width(found: Peak, width: F64, center: F64) {
+  expect found.width is some(x) and x.is_near(width, 5e-6)
+  expect found.center is some(x) and x.is_near(center, 5e-6)
+}
+
 fn only_peak(samples: [F64?], options: Options = Options {}) -> Peak {
   peaks = find_peaks(samples, options)
   expect peaks.size == 1
@@ -49,11 +54,13 @@ test "a peak on a slope is measured above that slope" {
   size = each(13, 12)
   found = only_peak(on_a_slope[..size])
   expect_peak(found, (5, 8, 10), [8.0, 20.0, 32.0], size == 12)
+  expect_width(found, 1.45833, 8.10417)
 }
 
 test "the spacing scales the measures along the series, and no position" {
   found = only_peak(on_a_slope, Options { spacing: -0.5 })
   expect_peak(found, (5, 8, 10), [8.0, 20.0, 16.0], false)
+  expect_width(found, 0.72917, -4.05208)
 }
 
 const pair: List<F64?> = [3.0, 2.0, 1.0, 0.0, 10.0, 40.0, 16.0, 24.0, 10.0, 0.0, 1.0, 2.0, 3.0]
@@ -62,6 +69,8 @@ test "peaks that share a foot share a baseline" {
   [first, second] = find_peaks(pair) else panic("there are two")
   expect_peak(first, (3, 5, 6), [1.0, 39.0, 55.0], false)
   expect_peak(second, (6, 7, 9), [1.0, 23.0, 39.0], false)
+  expect_width(first, 1.4625, 5.08125)
+  expect second.width is none and second.center is none
 }
 
 test "a whole group is cut if either flank is" {
@@ -72,6 +81,7 @@ test "a whole group is cut if either flank is" {
 test "a dip that isn't clear stays in one peak's area" {
   found = only_peak([0.0, 30.0, 21.0, 29.0, 0.0], unsmoothed)
   expect_peak(found, (0, 1, 4), [0.0, 30.0, 80.0], true)
+  expect_width(found, 2.98276, 1.99138)
 
   split = find_peaks([0.0, 30.0, 18.0, 29.0, 0.0], unsmoothed)
   expect split.map(part => (part.top, part.area)) == [(1, 39.0), (3, 38.0)]
@@ -80,6 +90,7 @@ test "a dip that isn't clear stays in one peak's area" {
 test "a filled gap is read by its smoothed value" {
   found = only_peak([0.0, 7.0, 12.0, 15.0, none, 15.0, 12.0, 7.0, 0.0])
   expect_peak(found, (0, 4, 8), [0.0, 16.0, 84.0], true)
+  expect_width(found, 5.6, 4.0)
 }
 
 test "a flank stops at a missing position" {
@@ -96,6 +107,27 @@ test "a flank stops at another peak's foot, and that doesn't cut it" {
   expect feet(samples, unsmoothed) == [(1, 8), (9, 13)]
   expect_peak(find_peaks(samples, unsmoothed)[0], (1, 2, 8), [0.5, 39.5, 221.5], false)
   expect_peak(find_peaks(samples.reversed(), unsmoothed)[1], (5, 11, 12), [0.5, 39.5, 221.5], false)
+}
+
+test "a foot at exactly half the height is a crossing" {
+  peaks = find_peaks([0.0, 40.0, 20.0, 60.0, 0.0], unsmoothed)
+  expect_width(peaks[0], 1.5, 1.25)
+  expect find_peaks([0.0, 40.0, 20.5, 60.0, 0.0], unsmoothed)[0].width is none
+}
+
+test "a peak that isn't above its baseline has no width, and its area is negative" {
+  wall = each(40.0, 100.0)
+  found = only_peak([wall, 0.0, 20.0, 0.0, wall], unsmoothed)
+  expect_peak(found, (1, 2, 3), [wall / 2.0, 20.0 - wall / 2.0, 20.0 - wall], false)
+  expect found.width is none and found.center is none
+}
+
+test "a width or a center that overflows is refused" {
+  expect find_peaks([0.0, 0.1, 0.1, 0.0], Options { spacing: 1e308 }) fails :overflow(1)
+  expect find_peaks([0.0, 0.0, 0.1, 0.0], Options { spacing: 1e308 }) fails :overflow(2)
+
+  // Only the drop from the top to a foot is too large here.
+  expect find_peaks([1e308, -1e308, 1e308, -1e308, 1e308]) fails :overflow(2)
 }
 
 test "a measure that overflows is refused, and a large one that fits isn't" {
