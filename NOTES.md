@@ -48,9 +48,11 @@
   takes a noise near 1e308, and a filled gap.
 - `significance` is an argument of `find_peaks`, and not one of the smoothing options. If smoothing
   refuses the call too, its reason is the one that's given.
-- A band's allowance for rounding is its sample's. If smoothing moved the value, the allowance also
-  covers how far rounding lets it move. So equal readings on a level run tie, whatever their
-  windows, and a huge sample doesn't hide a small peak elsewhere.
+- A band's allowance for rounding is twice those of its window's interval and its sample's together.
+  So a huge sample doesn't hide a small peak elsewhere.
+- A position takes the band of the one before it, or of an earlier one in its window, if they differ
+  only by rounding. So they tie, and the earliest is the top or the valley. Between positions that
+  are further apart, the last bits may decide.
 - Only bands allow for rounding. Feet and crossings compare the smoothed values as they're reported.
 - A band that's too wide for an F64 isn't refused. Nothing is clearly above or below it.
 - A flank may include another peak's foot. One that stops there isn't cut, even if it would

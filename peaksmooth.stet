@@ -5,7 +5,7 @@ pub module
 
 import ./exact/fit { derivative_at_zero, response }
 import ./exact/weights
-import ./peaks/band { Band }
+import ./peaks/band
 import ./peaks/baseline
 import ./peaks/feet { Extent }
 import ./peaks/measure
@@ -154,19 +154,13 @@ pub fn find_peaks(
 
   values = smoothed.values()
   profile = Profile { samples, values }
-  extents = search.summits(smoothed.bands(significance)).map(summit => Extent.new(profile, summit))
+  bands = band.around_each(smoothed.points, smoothed.roundings, significance)
+  extents = search.summits(bands).map(summit => Extent.new(profile, summit))
   baselines = baseline.under_each(profile, extents)
   List.filled_by(
     extents.size,
     i => measure.peak(profile, extents[i], baselines[i], options.spacing),
   )
-}
-
-fn Smoothed.bands(self, significance: F64) -> List<Band?> {
-  List.filled_by(@points.size, position => {
-    point = try @points[position]
-    Band.new(point.value, point.standard_error, significance, @roundings[position])
-  })
 }
 
 // Estimates the standard deviation of the noise, which is taken to be independent from sample to

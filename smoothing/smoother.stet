@@ -93,7 +93,7 @@ pub fn Smoother.point(self, position: Size) -> Outcome? {
     point = Point { value, derivatives, window, standard_error: @tolerance.noise }
     prove @site(position).stops_at_sample(@sizes(), first)
     prove @site(position).is_the_sample(point, @sizes()[first])
-    return Outcome { point, rounding: @sample_near(position).rounding }
+    return @outcome(point, 0.0, position)
   }
 
   proof growth_stops_at(@site(position), @sizes(), first, accepted)
@@ -107,19 +107,14 @@ pub fn Smoother.point(self, position: Size) -> Outcome? {
   }
 
   prove @site(position).is_read_from(point, @sizes()[first + accepted.size - 1])
-  Outcome { point, rounding: rounding_of(fit, @sample_near(position)) }
+  @outcome(point, fit.rounding, position)
 }
 
-// A value that's still its sample is only as rounded as that is. So the positions of a level run
-// get equal allowances, and tie, though their windows differ. Any other value may have moved by
-// both allowances, and covering that too keeps ripples of that size from being taken for peaks.
-fn rounding_of(fit: Estimate, sample: Estimate) -> F64 {
-  if fit.value == sample.value { sample.rounding } else { fit.rounding + 2.0 * sample.rounding }
-}
-
-// Returns the position's sample, or the next present one.
-fn Smoother.sample_near(self, position: Size) -> Estimate {
-  kernel.of_sample(@series.next_value(position), @tolerance)
+// A window may move a value from its sample by the allowances of both. Covering twice that keeps
+// ripples of that size from being taken for peaks.
+fn Smoother.outcome(self, take point: Point, fit_rounding: F64, position: Size) -> Outcome {
+  sample = kernel.of_sample(@series.next_value(position), @tolerance)
+  Outcome { point, rounding: 2.0 * (fit_rounding + sample.rounding) }
 }
 
 // Returns what the window of size 1 gives, if that size is allowed and the sample is present. The
@@ -128,7 +123,7 @@ fn Smoother.own_sample(self, position: Size) -> Estimate? {
   claim identical(result, @site(position).own_sample())
 
   if @options.min_window > 1 or not @series.supports(position, 1, 0) { return none }
-  @sample_near(position)
+  kernel.of_sample(@series.next_value(position), @tolerance)
 }
 
 // Returns the requested derivatives, in the caller's units. The one of order 0 is the value.

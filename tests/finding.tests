@@ -54,6 +54,21 @@ test "nor in the tails of a peak with no noise" {
   expect tops(samples, Options { degree: each(0, 2, 4), noise: 0.0 }) == [150]
 }
 
+type Step = Int where 0 <= it <= 60
+
+test "nor in a series that only rises, by steps as small as its rounding" (steps: List<Step>) {
+  var level = each(1.0, -3e7)
+  var samples = List<F64?>()
+  for step in steps {
+    level += F64(step * step) * F64.epsilon() * level.abs() / 8.0
+    samples.grow_by(1 + step % 7, level)
+  }
+
+  samples.push(1e9)  // This keeps it from being taken for a polynomial.
+  options = Options { degree: each(0, 2, 4), max_window: 19, noise: 0.0 }
+  expect tops(samples, options) == [] and tops(samples.reversed(), options) == []
+}
+
 test "a level top is at its first position, whatever the windows over it" {
   samples = sampled(60, i => if 20.0 <= i < 40.0 { 0.7 } else { 0.1 })
   expect tops(samples, Options { degree: each(0..=4) }) == [20]
@@ -71,4 +86,17 @@ test "what smoothing refuses is refused alike" {
   expect find_peaks([1.0, F64.nan(), 3.0], significance: significance) fails :not_finite(1)
   expect find_peaks([], Options { max_window: 100 }, significance) fails :even_window(100)
   expect find_peaks([1e308, -1e308, 1e308], Options { min_window: 3 }) fails :overflow(0)
+}
+
+test "a peak that's centered between two positions has its top at the first" {
+  width = F64(each(10..30)) / 5.0
+  samples = sampled(40, i => 50.0 * peak(i, 19.5, width))
+  expect tops(samples, Options { noise: 0.1, degree: each(0..=4), min_window: each(1, 5) }).has(19)
+}
+
+// A moving average gives the same value at every position that shares a window at an end.
+test "a valley that ties only in exact arithmetic is at its first position too" {
+  samples = with_noise(sampled(15, i => 100.0 - 10.0 * (i - 7.0).abs()), 0.5, each(0..20))
+  peaks = find_peaks(samples, Options { degree: 0, min_window: 5, max_window: 5, noise: 0.5 })
+  expect peaks.map(found => (found.left_foot, found.right_foot)) == [(0, 12)]
 }
