@@ -5,11 +5,12 @@ pub module
 
 import ./exact/fit { derivative_at_zero, response }
 import ./exact/weights
-import ./peaks/band
+import ./peaks/band { Band }
 import ./peaks/baseline
 import ./peaks/feet { Extent }
 import ./peaks/measure
 import ./peaks/profile { Profile }
+import ./peaks/rule as peak_rule { stands_out }
 import ./peaks/search
 import ./problem
 import ./smoothing/growth { is_ladder }
@@ -149,18 +150,84 @@ pub fn find_peaks(
   options: Options = Options {},
   significance: F64 = 5.0,
 ) -> List<Peak> fails Problem {
+  // What smoothing refuses is refused alike. Otherwise only the significance or an overflow can be.
+  claim if smooth(samples, options) fails problem { fails problem }
+  claim if smooth(samples, options) succeeds {
+    if significance.is_finite() and significance >= 0.0 {
+      succeeds or fails :overflow(_)
+    } else {
+      fails :bad_significance
+    }
+  }
+
+  // Each top is strictly between its feet, with no missing position between them, and two peaks
+  // share at most a foot.
+  spec smoothing = smooth(samples, options)
+  claim if succeeds {
+    every peak in result {
+      peak.left_foot < peak.top < peak.right_foot < samples.size
+        and every position in peak.left_foot..=peak.right_foot {
+          smoothing.points[position] is not none
+        }
+    }
+  }
+
+  claim if succeeds {
+    every i in 1..result.size { result[i - 1].right_foot <= result[i].left_foot }
+  }
+
+  // Each top is clearly above a valley on each side, at its foot or beyond. Wherever a position is
+  // clearly above an earlier and a later one of its stretch, a top lies between those two.
+  spec bands = smoothing.bands(significance)
+  claim if succeeds {
+    every peak in result {
+      any before in 0..=peak.left_foot {
+        any after in peak.right_foot..samples.size { stands_out(bands, before, peak.top, after) }
+      }
+    }
+  }
+
+  claim if succeeds {
+    every before in 0..samples.size {
+      every middle in 0..samples.size {
+        every after in 0..samples.size {
+          if stands_out(bands, before, middle, after) {
+            any peak in result { before < peak.top < after }
+          }
+        }
+      }
+    }
+  }
+
+  claim if succeeds {
+    every peak in result {
+      every x in [
+        peak.baseline,
+        peak.height,
+        peak.area,
+        peak.width else 0.0,
+        peak.center else 0.0,
+      ] {
+        x.is_finite()
+      }
+    }
+  }
+
   smoothed = smooth(samples, options)
   if not settings.is_magnitude(significance) { fail :bad_significance }
 
   values = smoothed.values()
   profile = Profile { samples, values }
-  bands = band.around_each(smoothed.points, smoothed.roundings, significance)
-  extents = search.summits(bands).map(summit => Extent.new(profile, summit))
+  extents = search.summits(smoothed.bands(significance)).map(summit => Extent.new(profile, summit))
   baselines = baseline.under_each(profile, extents)
   List.filled_by(
     extents.size,
     i => measure.peak(profile, extents[i], baselines[i], options.spacing),
   )
+}
+
+fn Smoothed.bands(self, significance: F64) -> List<Band?> {
+  band.around_each(@points, @roundings, significance)
 }
 
 // Estimates the standard deviation of the noise, which is taken to be independent from sample to

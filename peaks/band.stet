@@ -12,6 +12,9 @@ type Level { value: F64, spread: F64, rounding: F64 }
 
 // Returns a band for each point, given how far off rounding may have left its value.
 pub fn around_each(points: [Point?], roundings: [F64], significance: F64) -> List<Band?> {
+  claim result.size == points.size
+  claim every position, band in result { (band is none) == (points[position] is none) }
+
   var levels = List<Level?>()
   for position, entry in points {
     levels.push(entry.map(point => {
@@ -35,9 +38,9 @@ fn Level.first_tie(self, others: [Level?]) -> Level? {
   none
 }
 
-// The values are close enough that each stays well inside the other's band.
+// The smaller allowance decides, so that a huge one doesn't spread along the series.
 fn Level.ties_with(self, other: Level) -> Bool {
-  @value.is_near(other.value, min(@rounding, other.rounding) / 4.0)
+  @value.is_near(other.value, min(@rounding, other.rounding))
     and @spread.is_near(other.spread, 4.0 * F64.epsilon() * @spread)
 }
 

@@ -42,16 +42,15 @@ fn right_flank(profile: Profile, extent: Extent, other_foot: Size?) -> Flank {
 fn Flank.new(profile: Profile, first: Size, last: Size, is_cut: Bool) -> Flank {
   // Adding up the distances from one reading keeps a level exact, however large it is.
   origin = profile.reading(first)
-  count = F64(last - first + 1)
-  var change = 0.0
-  for position in first..=last { change += (profile.reading(position) - origin) / count }
-  Flank { position: F64(first + last) / 2.0, reading: origin + change, is_cut }
+  var total = 0.0
+  for position in first..=last { total += profile.reading(position) - origin }
+  reading = origin + total / F64(last - first + 1)
+  Flank { position: F64(first + last) / 2.0, reading, is_cut }
 }
 
-// The position has to be between the flanks.
 pub fn Baseline.at(self, position: Size) -> F64 {
-  share = (F64(position) - @left.position) / (@right.position - @left.position)
-  @left.reading + share * (@right.reading - @left.reading)
+  slope = (@right.reading - @left.reading) / (@right.position - @left.position)
+  @left.reading + slope * (F64(position) - @left.position)
 }
 
 pub fn Baseline.is_cut(self) -> Bool { @left.is_cut or @right.is_cut }

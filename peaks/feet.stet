@@ -10,6 +10,15 @@ const foot_reach = 3
 pub data Extent { stretch: Window, left_foot: Size, top: Size, right_foot: Size }
 
 pub fn Extent.new(profile: Profile, summit: Summit) -> Extent {
+  require summit.left_valley < summit.top < summit.right_valley
+
+  claim result.top == summit.top
+  claim summit.left_valley
+    <= result.left_foot
+    < summit.top
+    < result.right_foot
+    <= summit.right_valley
+
   Extent {
     stretch: summit.stretch,
     left_foot: foot(profile, summit.top, summit.left_valley),

@@ -30,6 +30,14 @@ pub data Peak {
 
 pub fn peak(profile: Profile, extent: Extent, baseline: Baseline, spacing: F64) -> Peak
     fails Problem {
+  claim succeeds or fails :overflow(_)
+  claim if succeeds {
+    result.is_finite()
+      and result.left_foot == extent.left_foot
+      and result.top == extent.top
+      and result.right_foot == extent.right_foot
+  }
+
   height = excess(profile, baseline, extent.top)
   left = crossing(profile, baseline, extent.top, extent.left_foot)
   right = crossing(profile, baseline, extent.top, extent.right_foot)

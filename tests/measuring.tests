@@ -1,6 +1,7 @@
 // The measures of the peaks that are found.
+import math
 import peaksmooth { Options, Peak, find_peaks }
-import ./signals { sampled, unsmoothed }
+import ./signals { peak, sampled, unsmoothed, with_noise }
 
 fn feet(samples: [F64?], options: Options = Options {}) -> List<(Size, Size)> {
   find_peaks(samples, options).map(found => (found.left_foot, found.right_foot))
@@ -115,6 +116,13 @@ test "a foot at exactly half the height is a crossing" {
   expect find_peaks([0.0, 40.0, 20.5, 60.0, 0.0], unsmoothed)[0].width is none
 }
 
+// The left flank's mean is 4, though its rounded fifths add up to less.
+test "a baseline of whole numbers is exact" {
+  rise: List<F64?> = [1.0, 3.0, 8.0, 8.0, 0.0, 9.0, 9.0, 30.0, 40.0]
+  found = only_peak(rise + [39.0, 38.0, 37.0, 36.0, 35.0, 34.0, 3.0, 5.0], unsmoothed)
+  expect found.left_foot == 4 and found.baseline == 4.0
+}
+
 test "a peak that isn't above its baseline has no width, and its area is negative" {
   wall = each(40.0, 100.0)
   found = only_peak([wall, 0.0, 20.0, 0.0, wall], unsmoothed)
@@ -137,4 +145,21 @@ test "a measure that overflows is refused, and a large one that fits isn't" {
 
   found = only_peak([1.5e308, 1.5e308, 1.5e308, 1.75e308, 1.5e308, 1.5e308])
   expect found.baseline == 1.5e308 and found.area == 1.75e308 - 1.5e308
+}
+
+test "three peaks in noise are nearly always found, and their mean areas are within 3%" {
+  signal = sampled(1000, i => {
+    i / 100.0
+      + 100.0 * peak(i, 200.0, 4.0)
+      + 10.0 * peak(i, 500.0, 12.0)
+      + 30.0 * peak(i, 800.0, 1.5)
+  })
+
+  draws = List.filled_by(100, seed => find_peaks(with_noise(signal, 1.0, seed)))
+  complete = draws.filter(peaks => peaks.size == 3)
+  expect complete.size >= 85
+  for index, truth in [1002.7, 300.8, 112.8] {
+    mean = math.sum_of(complete, peaks => peaks[index].area) / F64(complete.size)
+    expect mean.is_near(truth, 0.03 * truth)
+  }
 }
