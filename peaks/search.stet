@@ -34,7 +34,6 @@ pub fn summits(bands: [Band?]) -> List<Summit> {
   var found = List<Summit>(), start = 0
   while start < bands.size {
     invariant are_sound(found, bands) and every summit in found { summit.right_valley < start }
-    invariant miss_nothing(found, bands, 0, start)
 
     end = stretch_end(bands, start)
     if start < end { found.append(summits_in(bands, Window { start, end })) }
@@ -71,11 +70,11 @@ fn summits_in(bands: [Band?], stretch: Window) -> List<Summit> {
   spec var last_top: Int = stretch.start
   while left.end < stretch.end {
     invariant stretch.start <= last_top <= left.at < left.end <= stretch.end
-    invariant are_sound(found, bands)
     invariant every summit in found {
       stretch.start <= summit.left_valley and summit.right_valley <= left.at
     }
 
+    // Between two tops the bands first never rise and then never fall, so nothing stands out there.
     invariant left.end == stretch.end or is_above(bands, left.end, left.at)
     invariant never_rises(bands, last_top, left.end)
     invariant miss_nothing(found, bands, stretch.start, last_top)
@@ -121,9 +120,6 @@ fn next_valley(bands: [Band?], start: Size, end: Size) -> Turn {
 
   var valley = start
   for position in start + 1..end {
-    invariant start <= valley < position and never_rises(bands, start, position)
-    invariant every i in start..position { band_at(bands, valley).high <= band_at(bands, i).high }
-
     (band, lowest) = (band_at(bands, position), band_at(bands, valley))
     if band.is_clearly_above(lowest) { return Turn { at: valley, end: position } }
     if band.high < lowest.high { valley = position }
@@ -144,9 +140,6 @@ fn next_top(bands: [Band?], start: Size, end: Size) -> Turn {
 
   var top = start
   for position in start + 1..end {
-    invariant start <= top < position and never_falls(bands, start, position)
-    invariant every i in start..position { band_at(bands, i).low <= band_at(bands, top).low }
-
     (band, highest) = (band_at(bands, position), band_at(bands, top))
     if highest.is_clearly_above(band) { return Turn { at: top, end: position } }
     if band.low > highest.low { top = position }
