@@ -54,7 +54,7 @@
   only by rounding. So they tie, and the earliest is the top or the valley. Between positions that
   are further apart, the last bits may decide.
 - Only bands allow for rounding. Feet and crossings compare the smoothed values as they're reported.
-- A band that's too wide for an F64 isn't refused. Nothing is clearly above or below it.
+- A band whose reach overflows isn't refused. Nothing is clearly above or below it.
 - A flank may include another peak's foot. One that stops there isn't cut, even if it would
   otherwise have passed the stretch's end.
 - A peak is refused, at its top, if one of its measures overflows, or a difference or sum on the way

@@ -1,5 +1,6 @@
 # peaksmooth
-Smooths and differentiates a noisy, evenly spaced series without flattening its peaks.
+Smooths and differentiates a noisy, evenly spaced series without flattening its peaks, and finds and
+measures those.
 
 It fits a small polynomial around each sample, with Savitzky-Golay weights that are derived in exact
 fractions. At each position it tries growing windows, and keeps the last one whose confidence
@@ -33,6 +34,7 @@ as 19.3, the classic filter of that size as 40.8, and this package as 79.1.
 | Call | What it returns |
 |-|-|
 | `smooth(samples, options)` | `points`, with a value, its standard error, the derivatives and a window for each position, or none where it's missing, and the `noise` that was used. `values()`, `standard_errors()`, `derivative(order)` and `windows()` give each as a series. |
+| `find_peaks(samples, options, significance)` | The peaks in order of position, with their measures (see below). |
 | `estimate_noise(samples)` | The noise's standard deviation, from the median third difference, or none if fewer than twenty samples are present. |
 | `exact_weights(offsets, degree, derivative)` | The weights for samples at any offsets, as big integers over their least common denominator. |
 
@@ -77,10 +79,58 @@ arithmetic overflows an F64.
   of the largest one. So on a true polynomial, a peak below that is lost, as one of height 1 is on
   `x^4` at degree 4 over 10,000 samples, whose largest is 1e16.
 - **Speed.** With the default degree and windows, a million samples and their slopes take about
-  1 s and 100 MB. Each window with a gap derives its own exact weights, so that's 3 s if 0.1% are
+  1 s and 125 MB. Each window with a gap derives its own exact weights, so that's 3 s if 0.1% are
   absent at random, 14 s if 1% are and 25 s if 10% are, or ten times that at degree 4. So does each
   window at an end, where the time grows with the square of `max_window`. That's 0.5 s for 1,001
   and 40 s for 10,001. bench/main.stet measures most of these.
+
+## Finding peaks
+```stet
+import local/peaksmooth
+
+fn main() {
+  samples: List<F64?> = [0.0, 1.0, 2.0, 3.0, 4.0, 5.0, 6.0, 11.0, 28.0, 17.0, 10.0, 11.0, 12.0]
+  for peak in peaksmooth.find_peaks(samples, peaksmooth.Options { noise: 0.1 }) {
+    (height, area) = (peak.height.to_fixed(1), peak.area.to_fixed(1))
+    width = peak.width.map(x => x.to_fixed(2)) else "unknown"
+    Console.print("top {peak.top}: height {height}, area {area}, width {width}")
+  }
+}
+```
+This prints `top 8: height 20.0, area 32.0, width 1.46`.
+
+A position's *band* reaches `significance` standard errors on each side of its smoothed value, plus
+an allowance for rounding. That's 5 by default, and has to be finite and not negative. A position is
+*clearly above* another if its band is wholly above the other's.
+
+Missing positions split the series into stretches, and filled gaps don't. From a stretch's start,
+the *valley* is the position with the lowest upper edge, until one is clearly above it. From there
+the *top* is the position with the highest lower edge, until one is clearly below it. That confirms
+a peak, and starts the next valley. Ties go to the earliest.
+
+A position's *reading* is its sample, or its smoothed value if that's absent.
+
+| Field | Meaning |
+|-|-|
+| `top`, `left_foot`, `right_foot` | Positions. A foot is three times as far from the top as the first smoothed value that's halfway down to that side's valley, or at the valley if that's nearer. |
+| `baseline` | The baseline at the top. Peaks that share a foot are a group, with one straight line through the mean position and reading of its two flanks. A flank runs outward from an outer foot, as far as that is from its top, but not past another peak's foot or the stretch's end. |
+| `height` | The top's smoothed value less the baseline. |
+| `area` | That of the readings less the baseline, from foot to foot, by the trapezoid rule. It may be negative. |
+| `width`, `center` | The distance between the interpolated crossings of half the height, and their middle. Both are none if the height isn't positive, or a side doesn't fall that far by its foot. |
+| `is_cut` | Whether a stretch's end shortened either flank of its group. |
+
+The center is multiplied by `spacing`, and the width and area by its absolute value.
+
+- **Standard errors leave out smoothing's bias.** Smoothing dips a little beside a tall peak, which
+  can confirm a tiny false one. That happened beside one in twenty peaks of height 100 with a
+  standard deviation of two samples, in noise of 1.
+- **Small peaks read low and wide,** since smoothing can't tell their tops from noise. Their areas
+  come from the readings, so they suffer less.
+- **Baselines are taken as straight,** under a whole group. A curved one goes into the height and
+  the area.
+- **With zero noise, every bump is a peak,** unless it's as small as rounding. That includes a
+  series of fewer than twenty samples with no `noise` given.
+- **Speed.** Finding the peaks adds about 0.2 s to smoothing a million samples.
 
 ## What's proved
 These hold for every call that doesn't panic. The claims are in peaksmooth.stet.
@@ -88,38 +138,55 @@ These hold for every call that doesn't panic. The claims are in peaksmooth.stet.
   exact value or derivative of every power of x up to the degree. They're the least-squares ones at
   every degree, since no other weights that do so have a smaller sum of squares. `smooth` gets its
   weights by converting such ones to floats (smoothing/kernel.stet).
-- **Refusals.** `smooth` refuses a NaN or infinite sample, and options that make no sense. It accepts
-  everything else, unless the noise estimate reports an overflow, or a value or derivative from a
-  position's chosen window isn't finite. That ordinary numbers don't overflow is only tested.
-  `exact_weights` refuses only a derivative above the degree, or too few distinct offsets.
+- **Refusals.** `smooth` refuses a NaN or infinite sample, and options that make no sense. It
+  accepts everything else, unless the noise estimate reports an overflow, or a value, standard error
+  or derivative from a position's chosen window isn't finite. That ordinary numbers don't overflow
+  is only tested. `exact_weights` refuses only a derivative above the degree, or too few distinct
+  offsets.
 - **Sizes.** They're odd, and rise by about half each time from `min_window` to `max_window`, or to
   the first that covers the whole series.
 - **Windows.** Each point that `smooth` returns has a size whose intervals overlap those of every
   smaller size that has enough samples, and so did each size before it. If `min_window` is 1, that
   includes the position's own sample. Either it's the last size, or the next disagrees or overflows.
-  The value and every derivative come from that window's present samples, with the weights for their
-  offsets, except that a window of 1 has the derivatives of the smallest size that can be fitted. A
-  derivative is divided by `spacing` once for each order.
+  The value, its standard error and every derivative come from that window's present samples, with
+  the weights for their offsets, except that a window of 1 has the noise as its standard error, and
+  the derivatives of the smallest size that can be fitted. A derivative is divided by `spacing` once
+  for each order.
   The proof stops at the floating-point arithmetic that makes an estimate and an interval of those,
-  so how wide an interval is, with its allowance for rounding, is only tested.
+  so the size of a standard error, and how wide an interval is, with its allowance for rounding, are
+  only tested.
 - **Missing positions.** There's an entry for every position, and it's missing exactly when the
   rules above for the neighborhood and for gaps say so, with a given neighborhood or the default.
-- **Results.** Every window holds its position and lies inside the series, and every value and
-  derivative is finite. The noise that's reported is the one that was used: the given one, or else
-  the estimate, which is none exactly when fewer than twenty samples are present.
+- **Results.** Every window holds its position and lies inside the series, and every value,
+  standard error and derivative is finite. The noise that's reported is the one that was used: the
+  given one, or else the estimate, which is none exactly when fewer than twenty samples are present.
+- **Peaks.** Each top is clearly above a valley on each side, at its foot or beyond. Wherever a
+  position is clearly above an earlier and a later one of its stretch, a top lies between those two.
+  That's proved of the bands as they're computed. How far a band reaches is only tested.
+- **No area counts twice.** Each top is strictly between its feet, with no missing position between
+  them. The peaks are in order, and share at most a foot. Every measure is finite, but its value is
+  only tested.
+- **Refusals of peaks.** `find_peaks` refuses what `smooth` does, for the same reason, and then a
+  bad `significance`. Any other refusal is an overflow. That ordinary numbers give none is only
+  tested.
 
 ## What's checked on every call
 A failure of one of these would be a bug in the package, and would panic.
 - The derivation's divisions leave no remainder, and its denominators are positive.
 - A position that has enough neighbors has a size of window that can be fitted.
+- A band's edges are in order, and neither is NaN.
 
 ## What's only tested
-- The values, derivatives, intervals and noise estimate in floating point, against a plain model.
-  That covers the defaults, random mixes of all the options up to degree 4, and every pattern of
-  gaps in nine samples. At degrees 5, 8 and 12, the values are compared with the exact weights.
+- The values, standard errors, derivatives, intervals and noise estimate in floating point, against
+  a plain model. That covers the defaults, random mixes of all the options up to degree 4, and every
+  pattern of gaps in nine samples. At degrees 5, 8 and 12, the values are compared with the exact
+  weights.
+- The peaks' tops, feet and measures, against a plain model, on noisy peaks with gaps and on every
+  series of seven positions with four levels. That noise alone seldom makes a peak, that rounding
+  makes none, and that the mean areas of three peaks in noise are within 3%.
 - How far each interval reaches, on both sides of its limit, for every order at degrees 1 to 5, 8
   and 12. And that most windows reach the largest size over pure noise, with both derivatives.
-- That `values()`, `derivative(order)` and `windows()` match `points`.
+- That `values()`, `standard_errors()`, `derivative(order)` and `windows()` match `points`.
 - That peaks, steps and slopes survive, that no sample moves by more than its limit, and that those
   of a short series with no `noise` move by no more than rounding.
 - That a polynomial with no noise gets the largest window, and that allowing for its rounding
