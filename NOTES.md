@@ -1,5 +1,11 @@
 # Notes
 
+## Open questions
+- **Should a margin stop at a missing position, and at the next peak?** The ticket that added it
+  stops a foot only at the series' ends. But a foot that passed a missing position or another peak's
+  foot would break rule 10, so it stops at those too. The price is that a tail is still cut off
+  where the next peak is close, even a tiny one.
+
 ## Rules that must always hold
 1. The exact smoothing weights sum to one, and the exact weights of a derivative sum to zero.
 2. A series that's a polynomial of the fitted degree keeps its values and its derivatives, at the
@@ -17,7 +23,10 @@
 9. Each peak's top is clearly above its two valleys. Wherever a position is clearly above an earlier
    and a later one of its stretch, a top lies between those two.
 10. No area counts twice. Each top is strictly between its feet, with no missing position between
-    them, and two peaks share at most a foot.
+    them, and two peaks share at most a foot. That holds at any margin.
+11. With a margin of 0, the feet stay where they were found, so no answer changes.
+12. A margin never changes which peaks are found, or their tops.
+13. A larger margin never brings a foot nearer to its top.
 
 ## Other rules
 - The value and every requested derivative have a say in the window, so asking for a derivative can
@@ -59,3 +68,10 @@
   otherwise have passed the stretch's end.
 - A peak is refused, at its top, if one of its measures overflows, or a difference or sum on the way
   to one does.
+- A margin moves each foot outward by that many positions, even past its valley, but not past its
+  stretch's first or last position. Groups, flanks and measures follow from the moved feet.
+- Two feet that would pass each other meet halfway between where they were found, so their peaks
+  become a group. If that's between two positions, they take the later, since peaks usually tail on
+  that side. A foot that's already shared doesn't move.
+- Overflow is judged by the moved feet, so near the largest float a margin can decide whether a
+  call is refused.
