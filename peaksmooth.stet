@@ -144,11 +144,14 @@ pub fn Smoothed.derivative(self, order: Size) -> List<F64?> {
 }
 
 // Smooths a series, and returns its peaks in order of position. A peak has to stand out on both
-// sides by `significance` standard errors of its top, plus as many of its valley.
+// sides by `significance` standard errors of its top, plus as many of its valley. To take in a
+// tail, each foot then moves outward by `margin` positions, but not past a missing position, the
+// series' end or another peak's foot.
 pub fn find_peaks(
   samples: [F64?],
   options: Options = Options {},
   significance: F64 = 5.0,
+  margin: Size = 0,
 ) -> List<Peak> fails Problem {
   // What smoothing refuses is refused alike. Otherwise only the significance or an overflow can be.
   claim if smooth(samples, options) fails problem { fails problem }
@@ -176,13 +179,16 @@ pub fn find_peaks(
     every i in 1..result.size { result[i - 1].right_foot <= result[i].left_foot }
   }
 
-  // Each top is clearly above a valley on each side, at its foot or beyond. Wherever a position is
-  // clearly above an earlier and a later one of its stretch, a top lies between those two.
+  // Each top is clearly above a valley on each side, which its foot passes by at most the margin.
+  // Wherever a position is clearly above an earlier and a later one of its stretch, a top lies
+  // between those two.
   spec bands = smoothing.bands(significance)
   claim if succeeds {
     every peak in result {
-      any before in 0..=peak.left_foot {
-        any after in peak.right_foot..samples.size { stands_out(bands, before, peak.top, after) }
+      any before in 0..=peak.left_foot + margin {
+        any after in peak.right_foot - margin..samples.size {
+          stands_out(bands, before, peak.top, after)
+        }
       }
     }
   }
@@ -218,7 +224,11 @@ pub fn find_peaks(
 
   values = smoothed.values()
   profile = Profile { samples, values }
-  extents = search.summits(smoothed.bands(significance)).map(summit => Extent.new(profile, summit))
+  extents = feet.widened(
+    search.summits(smoothed.bands(significance)).map(summit => Extent.new(profile, summit)),
+    margin,
+  )
+
   baselines = baseline.under_each(profile, extents)
   List.filled_by(
     extents.size,

@@ -36,3 +36,25 @@ fn foot(profile: Profile, top: Size, valley: Size) -> Size {
   while steps < distance and profile.value(top + direction * steps) > halfway { steps += 1 }
   top + direction * min(foot_reach * steps, distance)
 }
+
+// Moves each foot outward by up to `margin` positions. It stops at its stretch's end, or where it
+// meets the next peak's foot, so that no area counts twice.
+pub fn widened(extents: [Extent], margin: Size) -> List<Extent> {
+  List.filled_by(extents.size, i => {
+    extent = extents[i]
+    first = meeting(extents.get(i - 1), extent) else extent.stretch.start
+    last = meeting(extent, extents.get(i + 1)) else (extent.stretch.end - 1)
+    Extent {
+      ..extent,
+      left_foot: max(extent.left_foot - margin, first),
+      right_foot: min(extent.right_foot + margin, last),
+    }
+  })
+}
+
+// Returns where the feet of two neighbors meet, if they're in one stretch. An odd position goes to
+// the earlier peak's tail.
+fn meeting(earlier: Extent?, later: Extent?) -> Size? {
+  (a, b) = (try earlier, try later)
+  if a.stretch == b.stretch { (a.right_foot + b.left_foot).ceil_div(2) } else { none }
+}

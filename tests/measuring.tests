@@ -27,7 +27,7 @@ test "a level valley is at its first position, whatever the windows over it" {
 }
 
 // Expects a peak's left foot, top and right foot, and then its baseline, height and area.
-fn expect_peak(found: Peak, positions: (Size, Size, Size), measures: [F64; 3], is_cut: Bool) {
+pub fn expect_peak(found: Peak, positions: (Size, Size, Size), measures: [F64; 3], is_cut: Bool) {
   expect (found.left_foot, found.top, found.right_foot) == positions
   for index, measure in [found.baseline, found.height, found.area] {
     expect measure.is_near(measures[index], 5e-6)
@@ -36,7 +36,7 @@ fn expect_peak(found: Peak, positions: (Size, Size, Size), measures: [F64; 3], i
   expect found.is_cut == is_cut
 }
 
-fn expect_width(found: Peak, width: F64, center: F64) {
+pub fn expect_width(found: Peak, width: F64, center: F64) {
   expect found.width is some(x) and x.is_near(width, 5e-6)
   expect found.center is some(x) and x.is_near(center, 5e-6)
 }
@@ -47,7 +47,7 @@ fn only_peak(samples: [F64?], options: Options = Options {}) -> Peak {
   peaks[0]
 }
 
-const on_a_slope: List<F64?> = [
+pub const on_a_slope: List<F64?> = [
   0.0, 1.0, 2.0, 3.0, 4.0, 5.0, 6.0, 11.0, 28.0, 17.0, 10.0, 11.0, 12.0,
 ]
 
@@ -64,7 +64,7 @@ test "the spacing scales the measures along the series, and no position" {
   expect_width(found, 0.72917, -4.05208)
 }
 
-const pair: List<F64?> = [3.0, 2.0, 1.0, 0.0, 10.0, 40.0, 16.0, 24.0, 10.0, 0.0, 1.0, 2.0, 3.0]
+pub const pair: List<F64?> = [3.0, 2.0, 1.0, 0.0, 10.0, 40.0, 16.0, 24.0, 10.0, 0.0, 1.0, 2.0, 3.0]
 
 test "peaks that share a foot share a baseline" {
   [first, second] = find_peaks(pair) else panic("there are two")
