@@ -71,6 +71,20 @@ fn foot_of(spots: [Spot], top: Int, valley: Int) -> Int {
   path.get(3 * steps) else valley
 }
 
+// The feet take turns to step outward, from the earliest, wherever there's room.
+fn with_margin(take found: List<Feet>, margin: Size, size: Size) -> List<Feet> {
+  var all = found
+  for _ in 0..margin {
+    for n in 0..all.size {
+      (left, right) = (all[n].left, all[n].right)
+      if left > 0 and not all.any(other => other.right == left) { all[n].left -= 1 }
+      if right < size - 1 and not all.any(other => other.left == right) { all[n].right += 1 }
+    }
+  }
+
+  all
+}
+
 // Returns the flank's mean position and mean reading, and whether it's cut.
 fn flank_of(spots: [Spot], all: [Feet], top: Int, foot: Int) -> (F64, F64, Bool) {
   var members = List<Int>(), is_cut = false
@@ -94,13 +108,14 @@ fn crossing_of(excesses: [F64], top: Int, foot: Int) -> F64? {
   F64(b) + F64(a - b) * (half - excesses[b]) / (excesses[a] - excesses[b])
 }
 
-fn peaks_of(spots: [Spot], spacing: F64) -> List<Peak> {
+fn peaks_of(spots: [Spot], spacing: F64, margin: Size) -> List<Peak> {
   turns = turns_of(spots)
-  all = List.filled_by(turns.size / 2, n => {
+  found = List.filled_by(turns.size / 2, n => {
     (before, top, after) = (turns[2 * n], turns[2 * n + 1], turns[2 * n + 2])
     Feet { left: foot_of(spots, top, before), top, right: foot_of(spots, top, after) }
   })
 
+  all = with_margin(found, margin, spots.size)
   all.map(feet => {
     var first = feet, last = feet
     while all.first_where(other => other.right == first.left) is some(other) { first = other }
@@ -135,10 +150,10 @@ fn measures(found: Peak) -> List<F64?> {
   [found.baseline, found.height, found.area, found.width, found.center]
 }
 
-fn compare(samples: [F64?], options: Options, significance: F64) {
-  peaks = find_peaks(samples, options, significance)
-  wanted =
-    stretches(samples, options, significance).flat_map(spots => peaks_of(spots, options.spacing))
+fn compare(samples: [F64?], options: Options, significance: F64, margin: Size = 0) {
+  peaks = find_peaks(samples, options, significance, margin)
+  wanted = stretches(samples, options, significance)
+    .flat_map(spots => peaks_of(spots, options.spacing, margin))
   expect peaks.map(p => (p.left_foot, p.top, p.right_foot, p.is_cut))
     == wanted.map(p => (p.left_foot, p.top, p.right_foot, p.is_cut))
 
@@ -159,10 +174,11 @@ fn expect_same(found: F64?, wanted: F64?) {
 
 type Choice = Int where 0 <= it <= 2
 type Degree = Int where 0 <= it <= 3
+type Margin = Int where 1 <= it <= 12
 
 data Mix { degree: Degree, has_slope: Bool, smallest: Choice, spacing: Choice, noise: Choice }
 
-fn compare_noisy_peaks(seed: u16, gaps: Choice, significance: Choice, mix: Mix) {
+fn compare_noisy_peaks(seed: u16, gaps: Choice, significance: Choice, mix: Mix, margin: Size = 0) {
   var rng = random.new(seed)
   shapes =
     List.filled_by(6, _ => (40.0 * rng.float(), 120.0 * rng.float(), 0.5 + 4.0 * rng.float()))
@@ -182,7 +198,7 @@ fn compare_noisy_peaks(seed: u16, gaps: Choice, significance: Choice, mix: Mix) 
   }
 
   samples = with_gaps(with_noise(signal, 0.5, seed + 100_000), 0.15 * F64(gaps), seed + 200_000)
-  compare(samples, options, [5.0, 1.5, 0.0][significance])
+  compare(samples, options, [5.0, 1.5, 0.0][significance], margin)
 }
 
 test "noisy peaks on a slope, with gaps, give the model's answers" (
@@ -194,6 +210,16 @@ test "noisy peaks on a slope, with gaps, give the model's answers" (
   compare_noisy_peaks(seed, gaps, significance, mix)
 }
 
+test "so do they with a margin, even one as long as the series" (
+  seed: u16,
+  gaps: Choice,
+  significance: Choice,
+  mix: Mix,
+  margin: Margin?,
+) {
+  compare_noisy_peaks(seed, gaps, significance, mix, margin else 120)
+}
+
 test "so do a moving average's tied valleys, and its height of zero" {
   average = Mix { degree: 0, has_slope: false, smallest: 0, spacing: 0, noise: 0 }
   compare_noisy_peaks(121, 0, 2, average)
@@ -203,9 +229,14 @@ test "so do a moving average's tied valleys, and its height of zero" {
 // So few levels make many ties. None is a mean of the others, where rounding alone would decide.
 test "every short series of a few levels gives the model's answers" {
   levels: List<F64?> = [none, 0.0, 32.0.sqrt(), 192.0.sqrt(), 980.0.sqrt()]
-  first = each(levels)
+  (first, margin) = (each(levels), each(0, 1))
   for pattern in 0..5.pow(6) {
-    compare([first] + List.filled_by(6, i => levels[pattern / 5.pow(i) % 5]), unsmoothed, 5.0)
+    compare(
+      [first] + List.filled_by(6, i => levels[pattern / 5.pow(i) % 5]),
+      unsmoothed,
+      5.0,
+      margin,
+    )
   }
 }
 
@@ -215,7 +246,8 @@ test "any finite floats give finite peaks, or an overflow if they're huge" (
 ) {
   samples = with_gaps(repeated(readings.filter(x => x.is_finite()).map(x => some(x)), 3), 0.1)
   options = Options { degree, spacing: each(1e-300, -1e100), noise: each(some(0.0), none) }
-  peaks = find_peaks(samples, options, each(0.0, 5.0, F64.max_value())) catch problem {
+  (significance, margin) = (each(0.0, 5.0, F64.max_value()), each(0, Size.largest()))
+  peaks = find_peaks(samples, options, significance, margin) catch problem {
     expect problem is :overflow(_) and readings.any(x => x.abs() > 1e100)
     return
   }
