@@ -19,7 +19,7 @@ fn time(size: Size, gap_probability: F64, degree: Size, max_window: Size) {
 }
 
 // With a noise of zero, about every third sample is a peak.
-fn time_peaks(size: Size, noise: F64) {
+fn time_peaks(size: Size, noise: F64, margin: Size) {
   var rng = random.new(1)
   samples: List<F64?> =
     List.filled_by(size, position => 5.0 * (F64(position) / 100.0).sin() + rng.normal())
@@ -27,16 +27,19 @@ fn time_peaks(size: Size, noise: F64) {
   start = Clock.monotonic()
   _ = peaksmooth.smooth(samples, Options { noise })
   middle = Clock.monotonic()
-  peaks = peaksmooth.find_peaks(samples, Options { noise })
+  peaks = peaksmooth.find_peaks(samples, Options { noise }, margin: margin)
   Console.print(
-    "{size} samples, noise {noise}: {(middle - start).ms()} ms to smooth, "
+    "{size} samples, noise {noise}, margin {margin}: {(middle - start).ms()} ms to smooth, "
       + "{(Clock.monotonic() - middle).ms()} ms to find {peaks.size} peaks"
   )
 }
 
 fn main() {
-  time_peaks(1_000_000, 1.0)
-  time_peaks(1_000_000, 0.0)
+  for margin in [0, Size.largest()] {
+    time_peaks(1_000_000, 1.0, margin)
+    time_peaks(1_000_000, 0.0, margin)
+  }
+
   time(1_000_000, 0.0, 2, 101)
   time(1_000_000, 0.001, 2, 101)
   time(1_000_000, 0.01, 2, 101)

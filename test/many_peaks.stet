@@ -1,4 +1,5 @@
 // Finds the peaks in a million samples: one in every thousand, and then one at every other sample.
+// Then gives many peaks the largest margin.
 import math
 import peaksmooth { Options }
 import random
@@ -40,7 +41,25 @@ fn check_comb() {
   if not peaks.all(peak => peak.area == 1.0 and peak.is_cut) { panic("they're all alike") }
 }
 
+// Neither the margin's size nor the number of peaks within it may add to the time.
+fn check_largest_margin() {
+  samples: List<F64?> =
+    List.filled_by(size + 1, position => if position % 10 == 5 { 1.0 } else { 0.0 })
+  peaks = peaksmooth.find_peaks(samples, Options { noise: 0.0 }, margin: Size.largest())
+  if peaks.size != size / 10 { panic("every spike is a peak") }
+  if peaks[0].left_foot != 0 or peaks[peaks.size - 1].right_foot != size {
+    panic("the outer feet are at the ends")
+  }
+
+  for i in 1..peaks.size {
+    if peaks[i].left_foot != peaks[i - 1].right_foot { panic("the others meet") }
+  }
+
+  if not peaks.all(peak => peak.area.is_near(1.0, 1e-9)) { panic("no area counts twice") }
+}
+
 fn main() {
   check_noisy_peaks()
   check_comb()
+  check_largest_margin()
 }
