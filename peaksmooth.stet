@@ -224,16 +224,16 @@ pub fn find_peaks(
 
   values = smoothed.values()
   profile = Profile { samples, values }
-  extents = feet.widened(
-    search.summits(smoothed.bands(significance)).map(summit => Extent.new(profile, summit)),
-    margin,
-  )
-
+  summits = search.summits(smoothed.bands(significance))
+  extents = feet.widened(summits.map(summit => Extent.new(profile, summit)), margin)
   baselines = baseline.under_each(profile, extents)
-  List.filled_by(
+  peaks = List.filled_by(
     extents.size,
     i => measure.peak(profile, extents[i], baselines[i], options.spacing),
   )
+
+  prove every i, summit in summits { peaks[i].top == summit.top }
+  peaks
 }
 
 fn Smoothed.bands(self, significance: F64) -> List<Band?> {

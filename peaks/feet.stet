@@ -9,10 +9,22 @@ const foot_reach = 3
 // A top, its feet, and the stretch that they're in.
 pub data Extent { stretch: Window, left_foot: Size, top: Size, right_foot: Size }
 
+// Whether each top is strictly between its feet, in its stretch, and neighbors share at most a
+// foot.
+pub spec fn are_apart(extents: [Extent]) -> Bool {
+  (every extent in extents {
+    extent.stretch.start <= extent.left_foot < extent.top < extent.right_foot < extent.stretch.end
+  })
+    and every i in 1..extents.size {
+      (a, b) = (extents[i - 1], extents[i])
+      a.right_foot <= b.left_foot and (a.stretch == b.stretch or a.stretch.end < b.stretch.start)
+    }
+}
+
 pub fn Extent.new(profile: Profile, summit: Summit) -> Extent {
   require summit.left_valley < summit.top < summit.right_valley
 
-  claim result.top == summit.top
+  claim result.top == summit.top and result.stretch == summit.stretch
   claim summit.left_valley
     <= result.left_foot
     < summit.top
@@ -40,6 +52,16 @@ fn foot(profile: Profile, top: Size, valley: Size) -> Size {
 // Moves each foot outward by up to `margin` positions. It stops at its stretch's end, or where it
 // meets the next peak's foot, so that no area counts twice.
 pub fn widened(extents: [Extent], margin: Size) -> List<Extent> {
+  proved require are_apart(extents)
+
+  claim result.size == extents.size and are_apart(result)
+  claim every i, moved in result {
+    moved.top == extents[i].top
+      and moved.stretch == extents[i].stretch
+      and 0 <= extents[i].left_foot - moved.left_foot <= margin
+      and 0 <= moved.right_foot - extents[i].right_foot <= margin
+  }
+
   List.filled_by(extents.size, i => {
     extent = extents[i]
     first = meeting(extents.get(i - 1), extent) else extent.stretch.start

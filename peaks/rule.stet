@@ -1,10 +1,18 @@
 // The words that claims use for a series' bands, where a missing position has none. None of it is
 // compiled.
+import ../smoothing/window { Window }
 import ./band { Band }
 
 // Whether no position in `start..end` is missing.
 pub spec fn is_unbroken(bands: [Band?], start: Int, end: Int) -> Bool {
   0 <= start <= end <= bands.size and every position in start..end { bands[position] is not none }
+}
+
+// Whether a window is unbroken, and has a missing position or the series' end on each side.
+pub spec fn is_stretch(bands: [Band?], window: Window) -> Bool {
+  is_unbroken(bands, window.start, window.end)
+    and (window.start == 0 or bands[window.start - 1] is none)
+    and (window.end == bands.size or bands[window.end] is none)
 }
 
 // Whether one position's band is wholly above another's.

@@ -1,16 +1,25 @@
 // Finds the tops and valleys of a series, from its bands alone. A missing position has no band.
 import ../smoothing/window { Window }
 import ./band { Band }
-import ./rule { is_above, is_unbroken, stands_out }
+import ./rule { is_above, is_stretch, is_unbroken, stands_out }
 
 // A confirmed top, the valleys on each side of it, and the stretch that they're in.
 pub data Summit { stretch: Window, left_valley: Size, top: Size, right_valley: Size }
 
-// Whether each top is clearly above its two valleys, and neighbors share at most a valley.
+// Whether each top is clearly above its two valleys, which are in its stretch, and neighbors share
+// at most a valley.
 pub spec fn are_sound(summits: [Summit], bands: [Band?]) -> Bool {
   (every summit in summits {
     stands_out(bands, summit.left_valley, summit.top, summit.right_valley)
-  }) and every i in 1..summits.size { summits[i - 1].right_valley <= summits[i].left_valley }
+      and is_stretch(bands, summit.stretch)
+      and summit.stretch.start <= summit.left_valley
+      and summit.right_valley < summit.stretch.end
+  })
+    and every i in 1..summits.size {
+      (a, b) = (summits[i - 1], summits[i])
+      a.right_valley <= b.left_valley
+        and (a.stretch == b.stretch or a.stretch.end < b.stretch.start)
+    }
 }
 
 // Whether there's a top wherever a position stands out from one in `start..end` and a later one.
@@ -33,7 +42,8 @@ pub fn summits(bands: [Band?]) -> List<Summit> {
 
   var found = List<Summit>(), start = 0
   while start < bands.size {
-    invariant are_sound(found, bands) and every summit in found { summit.right_valley < start }
+    invariant are_sound(found, bands) and every summit in found { summit.stretch.end < start }
+    invariant start == 0 or start > bands.size or bands[start - 1] is none
 
     end = stretch_end(bands, start)
     if start < end { found.append(summits_in(bands, Window { start, end })) }
@@ -55,14 +65,10 @@ fn stretch_end(bands: [Band?], start: Size) -> Size {
 }
 
 fn summits_in(bands: [Band?], stretch: Window) -> List<Summit> {
-  proved require stretch.start < stretch.end, is_unbroken(bands, stretch.start, stretch.end)
-  proved require stretch.end == bands.size or bands[stretch.end] is none
+  proved require stretch.start < stretch.end, is_stretch(bands, stretch)
 
   claim are_sound(result, bands)
-  claim every summit in result {
-    stretch.start <= summit.left_valley and summit.right_valley < stretch.end
-  }
-
+  claim every summit in result { summit.stretch == stretch }
   claim miss_nothing(result, bands, stretch.start, stretch.end)
 
   var found = List<Summit>()
@@ -70,9 +76,7 @@ fn summits_in(bands: [Band?], stretch: Window) -> List<Summit> {
   spec var last_top: Int = stretch.start
   while left.end < stretch.end {
     invariant stretch.start <= last_top <= left.at < left.end <= stretch.end
-    invariant every summit in found {
-      stretch.start <= summit.left_valley and summit.right_valley <= left.at
-    }
+    invariant every summit in found { summit.stretch == stretch and summit.right_valley <= left.at }
 
     // Between two tops the bands first never rise and then never fall, so nothing stands out there.
     invariant left.end == stretch.end or is_above(bands, left.end, left.at)
