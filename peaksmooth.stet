@@ -205,6 +205,16 @@ pub fn find_peaks(
     }
   }
 
+  // The margin has no say in where the tops and feet are found. It only moves the feet afterward.
+  spec found = smoothing.extents(Profile { samples, values: smoothing.values() }, significance)
+  claim if succeeds {
+    result.size == found.size and every i, peak in result {
+      peak.top == found[i].top
+        and peak.left_foot == max(found[i].left_foot - margin, feet.leftmost(found, i))
+        and peak.right_foot == min(found[i].right_foot + margin, feet.rightmost(found, i))
+    }
+  }
+
   claim if succeeds {
     every peak in result {
       every x in [
@@ -224,16 +234,72 @@ pub fn find_peaks(
 
   values = smoothed.values()
   profile = Profile { samples, values }
-  summits = search.summits(smoothed.bands(significance))
-  extents = feet.widened(summits.map(summit => Extent.new(profile, summit)), margin)
+  extents = feet.widened(smoothed.extents(profile, significance), margin)
   baselines = baseline.under_each(profile, extents)
   peaks = List.filled_by(
     extents.size,
     i => measure.peak(profile, extents[i], baselines[i], options.spacing),
   )
 
-  prove every i, summit in summits { peaks[i].top == summit.top }
+  prove every i, extent in found { peaks[i].top == extent.top }
   peaks
+}
+
+// Compares the peaks that two margins give.
+pub proof fn margin_only_moves_feet(
+  samples: [F64?],
+  options: Options,
+  significance: F64,
+  smaller: Size,
+  larger: Size,
+) {
+  require smaller <= larger
+  require find_peaks(samples, options, significance, smaller) succeeds
+  require find_peaks(samples, options, significance, larger) succeeds
+
+  spec narrow = find_peaks(samples, options, significance, smaller)
+  spec wide = find_peaks(samples, options, significance, larger)
+
+  // The same peaks are found, with the same tops.
+  claim wide.size == narrow.size and every i, peak in wide { peak.top == narrow[i].top }
+
+  // No foot comes nearer to its top, or moves out by more than the margin grew.
+  claim every i, peak in wide {
+    0 <= narrow[i].left_foot - peak.left_foot <= larger - smaller
+      and 0 <= peak.right_foot - narrow[i].right_foot <= larger - smaller
+  }
+
+  // It moves by all of that, unless it's at its stretch's end or at its neighbor's foot.
+  spec points = smooth(samples, options).points
+  claim every i, peak in wide {
+    narrow[i].left_foot - peak.left_foot == larger - smaller
+      or peak.left_foot == 0
+      or points[peak.left_foot - 1] is none
+      or (i > 0 and wide[i - 1].right_foot == peak.left_foot)
+  }
+
+  claim every i, peak in wide {
+    peak.right_foot - narrow[i].right_foot == larger - smaller
+      or peak.right_foot == samples.size - 1
+      or points[peak.right_foot + 1] is none
+      or (i + 1 < wide.size and wide[i + 1].left_foot == peak.right_foot)
+  }
+}
+
+// Returns each peak's top, and its feet before a margin moves them.
+fn Smoothed.extents(self, profile: Profile, significance: F64) -> List<Extent> {
+  spec bands = @bands(significance)
+  claim every before in 0..bands.size {
+    every middle in 0..bands.size {
+      every after in 0..bands.size {
+        if stands_out(bands, before, middle, after) {
+          any extent in result { before < extent.top < after }
+        }
+      }
+    }
+  }
+
+  search.summits(@bands(significance)).map(summit => Extent.new(profile, summit))
 }
 
 fn Smoothed.bands(self, significance: F64) -> List<Band?> {

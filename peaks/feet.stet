@@ -49,6 +49,23 @@ fn foot(profile: Profile, top: Size, valley: Size) -> Size {
   top + direction * min(foot_reach * steps, distance)
 }
 
+// The furthest that a margin may take a peak's left foot.
+pub spec fn leftmost(extents: [Extent], i: Int) -> Int {
+  if i > 0 and extents[i - 1].stretch == extents[i].stretch {
+    (extents[i - 1].right_foot + extents[i].left_foot + 1) / 2
+  } else {
+    extents[i].stretch.start
+  }
+}
+
+pub spec fn rightmost(extents: [Extent], i: Int) -> Int {
+  if i + 1 < extents.size and extents[i + 1].stretch == extents[i].stretch {
+    leftmost(extents, i + 1)
+  } else {
+    extents[i].stretch.end - 1
+  }
+}
+
 // Moves each foot outward by up to `margin` positions. It stops at its stretch's end, or where it
 // meets the next peak's foot, so that no area counts twice.
 pub fn widened(extents: [Extent], margin: Size) -> List<Extent> {
@@ -60,6 +77,11 @@ pub fn widened(extents: [Extent], margin: Size) -> List<Extent> {
       and moved.stretch == extents[i].stretch
       and 0 <= extents[i].left_foot - moved.left_foot <= margin
       and 0 <= moved.right_foot - extents[i].right_foot <= margin
+  }
+
+  claim every i, moved in result {
+    moved.left_foot == max(extents[i].left_foot - margin, leftmost(extents, i))
+      and moved.right_foot == min(extents[i].right_foot + margin, rightmost(extents, i))
   }
 
   List.filled_by(extents.size, i => {
