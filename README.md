@@ -34,7 +34,7 @@ as 19.3, the classic filter of that size as 40.8, and this package as 79.1.
 | Call | What it returns |
 |-|-|
 | `smooth(samples, options)` | `points`, with a value, its standard error, the derivatives and a window for each position, or none where it's missing, and the `noise` that was used. `values()`, `standard_errors()`, `derivative(order)` and `windows()` give each as a series. |
-| `find_peaks(samples, options, significance)` | The peaks in order of position, with their measures (see below). |
+| `find_peaks(samples, options, significance, margin)` | The peaks in order of position, with their measures (see below). |
 | `estimate_noise(samples)` | The noise's standard deviation, from the median third difference, or none if fewer than twenty samples are present. |
 | `exact_weights(offsets, degree, derivative)` | The weights for samples at any offsets, as big integers over their least common denominator. |
 
@@ -112,7 +112,7 @@ A position's *reading* is its sample, or its smoothed value if that's absent.
 
 | Field | Meaning |
 |-|-|
-| `top`, `left_foot`, `right_foot` | Positions. A foot is three times as far from the top as the first smoothed value that's halfway down to that side's valley, or at the valley if that's nearer. |
+| `top`, `left_foot`, `right_foot` | Positions. A foot is three times as far from the top as the first smoothed value that's halfway down to that side's valley, or at the valley if that's nearer. The margin then moves it outward. |
 | `baseline` | The baseline at the top. Peaks that share a foot are a group, with one straight line through the mean position and reading of its two flanks. A flank runs outward from an outer foot, as far as that is from its top, but not past another peak's foot or the stretch's end. |
 | `height` | The top's smoothed value less the baseline. |
 | `area` | That of the readings less the baseline, from foot to foot, by the trapezoid rule. It may be negative. |
@@ -121,6 +121,20 @@ A position's *reading* is its sample, or its smoothed value if that's absent.
 
 The center is multiplied by `spacing`, and the width and area by its absolute value.
 
+A *margin* takes in a peak's tails, as in `find_peaks(samples, margin: 100)`. It's a number of
+positions, whatever the spacing, from the default of 0 up to `Size.largest()`. Once the tops and feet
+are found, each foot moves outward by that much, even past its valley. The groups, flanks and
+measures all follow from the moved feet. So that no area counts twice, a foot stops at its stretch's
+end, and two feet that would pass each other meet halfway, which joins their peaks in a group.
+
+- **Without a margin, a peak with long tails reads low in area.** A sharp one of height 200 whose
+  tail falls by a factor of e every 20 samples, on a gently rising baseline in noise of 1, gets
+  about 82% of its area. With a margin of 100, its mean area is within 1%.
+- **A wide margin takes in more noise, and more of a curved baseline.** It's worst where it leaves a
+  flank only a reading or two, at a stretch's end or beside the next peak. In 800 samples, that
+  peak's area has a standard deviation of about 20 with a margin of 100, and 600 with the largest.
+- **A margin can't take in a tail that runs under the next peak,** even a tiny one. What's beyond
+  the foot that they share counts toward that peak.
 - **Standard errors leave out smoothing's bias.** Smoothing dips a little beside a tall peak, which
   can confirm a tiny false one. That happened beside one in twenty peaks of height 100 with a
   standard deviation of two samples, in noise of 1.
@@ -130,7 +144,7 @@ The center is multiplied by `spacing`, and the width and area by its absolute va
   the area.
 - **With zero noise, every bump is a peak,** unless it's as small as rounding. That includes a
   series of fewer than twenty samples with no `noise` given.
-- **Speed.** Finding the peaks adds about 0.2 s to smoothing a million samples.
+- **Speed.** Finding the peaks adds about 0.2 s to smoothing a million samples, at any margin.
 
 ## What's proved
 These hold for every call that doesn't panic. The claims are in peaksmooth.stet.
@@ -160,12 +174,18 @@ These hold for every call that doesn't panic. The claims are in peaksmooth.stet.
 - **Results.** Every window holds its position and lies inside the series, and every value,
   standard error and derivative is finite. The noise that's reported is the one that was used: the
   given one, or else the estimate, which is none exactly when fewer than twenty samples are present.
-- **Peaks.** Each top is clearly above a valley on each side, at its foot or beyond. Wherever a
-  position is clearly above an earlier and a later one of its stretch, a top lies between those two.
-  That's proved of the bands as they're computed. How far a band reaches is only tested.
+- **Peaks.** Each top is clearly above a valley on each side, which its foot passes by at most the
+  margin. Wherever a position is clearly above an earlier and a later one of its stretch, a top lies
+  between those two. That's proved of the bands as they're computed. How far a band reaches is only
+  tested.
 - **No area counts twice.** Each top is strictly between its feet, with no missing position between
-  them. The peaks are in order, and share at most a foot. Every measure is finite, but its value is
-  only tested.
+  them. The peaks are in order, and share at most a foot, at any margin. Every measure is finite,
+  but its value is only tested.
+- **Margins.** If two calls differ only in their margins, and neither is refused, they give the same
+  number of peaks, with the same tops. The larger margin brings no foot nearer to its top. It moves
+  each one out by just the difference, or by less if that foot is then at its stretch's end or is
+  shared. Feet that meet do so halfway. A margin of 0 moves no foot, but where the feet are first
+  found is only tested.
 - **Refusals of peaks.** `find_peaks` refuses what `smooth` does, for the same reason, and then a
   bad `significance`. Any other refusal is an overflow. That ordinary numbers give none is only
   tested.
@@ -184,6 +204,8 @@ A failure of one of these would be a bug in the package, and would panic.
 - The peaks' tops, feet and measures, against a plain model, on noisy peaks with gaps and on every
   series of seven positions with four levels. That noise alone seldom makes a peak, that rounding
   makes none, and that the mean areas of three peaks in noise are within 3%.
+- The measures with a margin, against that model, and that a margin brings a tailing peak's mean
+  area within 1%.
 - How far each interval reaches, on both sides of its limit, for every order at degrees 1 to 5, 8
   and 12. And that most windows reach the largest size over pure noise, with both derivatives.
 - That `values()`, `standard_errors()`, `derivative(order)` and `windows()` match `points`.
