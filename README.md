@@ -122,8 +122,8 @@ A position's *reading* is its sample, or its smoothed value if that's absent.
 The center is multiplied by `spacing`, and the width and area by its absolute value.
 
 A *margin* takes in a peak's tails, as in `find_peaks(samples, margin: 100)`. It's a number of
-positions, whatever the spacing, from the default of 0 up to `Size.largest()`. Once the tops and feet
-are found, each foot moves outward by that much, even past its valley. The groups, flanks and
+positions, whatever the spacing, from the default of 0 up to `Size.largest()`. Once the tops and
+feet are found, each foot moves outward by that much, even past its valley. The groups, flanks and
 measures all follow from the moved feet. So that no area counts twice, a foot stops at its stretch's
 end, and two feet that would pass each other meet halfway, which joins their peaks in a group.
 
