@@ -148,47 +148,40 @@ end, and two feet that would pass each other meet halfway, which joins their pea
 
 ## What's proved
 These hold for every call that doesn't panic. The claims are in peaksmooth.stet.
+
+**The proofs stop at floating-point arithmetic.** They cover the exact weights, and the choices that
+are made from the computed numbers. That those numbers are right is only tested. That goes for the
+weights as floats, the noise estimate, the values, standard errors and derivatives, the intervals
+and bands, and every measure of a peak. It's also only tested that ordinary numbers don't overflow.
+
 - **Weights.** The exact smoothing weights sum to one, and a derivative's sum to zero. They give the
-  exact value or derivative of every power of x up to the degree. They're the least-squares ones at
-  every degree, since no other weights that do so have a smaller sum of squares. `smooth` gets its
-  weights by converting such ones to floats (smoothing/kernel.stet).
-- **Refusals.** `smooth` refuses a NaN or infinite sample, and options that make no sense. It
-  accepts everything else, unless the noise estimate reports an overflow, or a value, standard error
-  or derivative from a position's chosen window isn't finite. That ordinary numbers don't overflow
-  is only tested. `exact_weights` refuses only a derivative above the degree, or too few distinct
-  offsets.
-- **Sizes.** They're odd, and rise by about half each time from `min_window` to `max_window`, or to
-  the first that covers the whole series.
-- **Windows.** Each point that `smooth` returns has a size whose intervals overlap those of every
-  smaller size that has enough samples, and so did each size before it. If `min_window` is 1, that
-  includes the position's own sample. Either it's the last size, or the next disagrees or overflows.
-  The value, its standard error and every derivative come from that window's present samples, with
-  the weights for their offsets, except that a window of 1 has the noise as its standard error, and
-  the derivatives of the smallest size that can be fitted. A derivative is divided by `spacing` once
-  for each order.
-  The proof stops at the floating-point arithmetic that makes an estimate and an interval of those,
-  so the size of a standard error, and how wide an interval is, with its allowance for rounding, are
-  only tested.
+  exact value or derivative of any polynomial up to the degree, and they're the least-squares ones.
+- **Sizes.** The sizes that are tried are odd. They rise by about half each time, from `min_window`
+  to `max_window`, or to the first that covers the whole series.
+- **Windows.** A window stops growing just before the first size that overflows or disagrees with a
+  smaller one, and no sooner. Sizes with too few samples are passed over. If `min_window` is 1, the
+  position's own sample counts as the smallest size. Every window holds its position, and lies
+  inside the series.
+- **Results.** Each point is worked out from its window's present samples, and the least-squares
+  weights for their offsets. A window of 1 takes its derivatives from the smallest size that has
+  enough samples. Every value, standard error and derivative is finite.
+- **Noise.** The noise that's reported is the one that was used: the given one, or else the
+  estimate. That's none exactly when fewer than twenty samples are present.
 - **Missing positions.** There's an entry for every position, and it's missing exactly when the
-  rules above for the neighborhood and for gaps say so, with a given neighborhood or the default.
-- **Results.** Every window holds its position and lies inside the series, and every value,
-  standard error and derivative is finite. The noise that's reported is the one that was used: the
-  given one, or else the estimate, which is none exactly when fewer than twenty samples are present.
-- **Peaks.** Each top is clearly above a valley on each side, which its foot passes by at most the
-  margin. Wherever a position is clearly above an earlier and a later one of its stretch, a top lies
-  between those two. That's proved of the bands as they're computed. How far a band reaches is only
-  tested.
+  rules above for the neighborhood and for gaps say so.
+- **Peaks.** Each top is clearly above an earlier and a later position of its stretch. And wherever
+  any position is clearly above two such positions, a top lies between those two. Exactly where the
+  tops are, and where the feet are before a margin moves them, is only tested.
 - **No area counts twice.** Each top is strictly between its feet, with no missing position between
-  them. The peaks are in order, and share at most a foot, at any margin. Every measure is finite,
-  but its value is only tested.
-- **Margins.** If two calls differ only in their margins, and neither is refused, they give the same
-  number of peaks, with the same tops. The larger margin brings no foot nearer to its top. It moves
-  each one out by just the difference, or by less if that foot is then at its stretch's end or is
-  shared. Feet that meet do so halfway. A margin of 0 moves no foot, but where the feet are first
-  found is only tested.
-- **Refusals of peaks.** `find_peaks` refuses what `smooth` does, for the same reason, and then a
-  bad `significance`. Any other refusal is an overflow. That ordinary numbers give none is only
-  tested.
+  them. The peaks are in order, and share at most a foot, at any margin. Every measure is finite.
+- **Margins.** Unless the call is refused, a margin doesn't change the number of peaks, or their
+  tops. Each foot moves outward by the whole margin, unless it first reaches its stretch's end, or
+  meets its neighbor's foot halfway. So a margin of 0 moves no foot, and a larger margin never
+  brings one nearer to its top. That the baseline and the measures follow the feet is only tested.
+- **Refusals.** `smooth` refuses a NaN or infinite sample, and options that make no sense.
+  `find_peaks` refuses what `smooth` does, for the same reason, and then a bad `significance`. The
+  only other reason that either gives is an overflow. `exact_weights` refuses just a derivative
+  above the degree, or too few distinct offsets.
 
 ## What's checked on every call
 A failure of one of these would be a bug in the package, and would panic.
