@@ -1,5 +1,65 @@
 # Reviews
 
+## 2027-01-08, at a2de56b
+**One bug found.** It's rare, since it takes huge samples and an exactly level baseline. This review
+looked where the one below didn't, and its `G(c, s, h)` and "in noise" mean the same. Options are
+the defaults unless given, and positions count from 0.
+
+### The bug: two huge samples hide a peak that's far away
+- **Input.** `find_peaks` on 1,000 samples of 0, except that positions 10 and 11 are 1e20, positions
+  13 to 17 are absent, and position 800 is 100. An instrument's overload code of 9.9e37 does the
+  same as 1e20.
+- **The right answer** has two peaks, at 10 and at 800. The second has feet 797 and 801, and a height
+  and area of 100. The noise is zero, so by README.md every bump is a peak, and NOTES.md says that
+  "a huge sample doesn't hide a small peak elsewhere". Rule 9 asks for it too. This peak is in
+  another stretch, and from position 100 on, `smooth` gives the same points as it does without the
+  huge samples.
+- **What the program did.** It returned only the peak at 10, with no warning. It does find both if
+  the series is reversed, if either huge sample is 0, or if both are 1e10.
+- **Other forms of it.**
+  - Distance doesn't help. In a million samples, a peak at 999,000 is lost.
+  - With `50, 100, 50` at positions 799 to 801, the peak is found but measured wrongly, and isn't
+    cut. It gets a left foot of 799, a height of 83.3 and an area of 133.3, for 797, 100 and 200.
+  - It needs neither a gap nor zero noise. Take 1,000 samples of 0, with -1e20 at position 1, 1e20
+    at 2 and 100 at 800. With `degree` 0, both windows at 5 and `noise` 1, the peak at 798 is lost.
+
+### What was tried
+All of it went through a caller that isn't committed.
+- A model in exact fractions, on 4,000 series full of ties and gaps, with zero noise, up to degree 5.
+  The values, missing positions and numbers of peaks (9,314 in all) matched. So did the windows, but
+  for one that was within the allowance for rounding.
+- Clusters of huge samples and gaps, far from a small peak. That found the bug.
+- Degrees, windows and neighborhoods near `Size.largest()`, and the other options at their extremes,
+  on series of 0, 1 and 40 samples. Nothing panicked.
+- Eleven curves with no noise that only rise or only fall, at three lengths. None had a peak.
+- In noise: pairs of peaks at many distances, boxes, very broad peaks, steps, dips, gaps over a top,
+  and thresholds from 1 to 5. The noise estimate, with up to 95% absent, and with correlated noise.
+- Times. With both windows at 1,001, finding peaks adds about 0.9 s to a million samples, where
+  README.md says 0.2 s. 1,000 samples with no gaps take 3 s at degree 20, and 18 s at degree 30.
+
+### For the owner to decide
+Worst first. These come from the rules that were asked for, so they aren't counted as bugs.
+
+1. **Should one spike erase the broad peak that it sits on?** Take 1,000 exact samples of
+   `G(500, 30, 100)`, with `noise` 1. The area is 7,515 and the width 71. Add 120 to position 500,
+   as a cosmic ray might. The only peak now has feet 497 and 503, an area of 126 and a width of 1,
+   and isn't cut. A narrow real peak, `G(500, 1, 150)`, does much the same. A margin of 100 brings
+   back the area, but not the width. README.md doesn't warn of it.
+2. **Should a dip or a step make a false peak that isn't tiny?** README.md only warns of tiny ones,
+   beside a tall peak. Take 1,000 samples in noise, over 2,000 draws.
+   - The dip `-G(500, 2, 100)` has no peak, but one was reported in 428 draws. Their median height
+     was 15, and the largest 29, so a filter on height wouldn't tell them from real ones.
+   - The smooth step `100 * tanh((i - 500) / 20)` had one in 3 draws, with a height of 63 to 76 and
+     an area of 3,800 to 7,000.
+3. **Should a filled gap split a peak?** Take 1,000 exact samples of `G(500, 5, 100)`, with `noise`
+   1, positions 495 to 504 absent, and a `neighborhood` of 21 to fill them. It comes back as three
+   peaks, with areas of 182, 553 and 244 for a true 1,253. None is cut. This bears on question 3
+   below.
+4. **Should README.md say what correlated noise does?** It says that noise is taken to be
+   independent, but not that resampled data then fills with peaks. 1,000 samples of noise alone have
+   17 on average if each reading is held for two samples, and 42 if every other sample is
+   interpolated. With `noise` given as 1, neither has any.
+
 ## 2027-01-08, at fe67587
 **No bug found.** Every answer that was checked is the one that the written rules give. But some of
 those rules give a badly wrong area on ordinary data, and they're listed below for the owner.
