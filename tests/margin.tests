@@ -2,9 +2,7 @@
 import math
 import peaksmooth { Options, Peak, find_peaks }
 import ./measuring { expect_peak, expect_width, on_a_slope, pair }
-import ./signals { sampled, unsmoothed, with_noise }
-
-fn zeros(size: Size) -> List<F64?> { sampled(size, _ => 0.0) }
+import ./signals { sampled, unsmoothed, with_noise, zeros }
 
 fn feet(samples: [F64?], margin: Size, options: Options = unsmoothed) -> List<(Size, Size)> {
   find_peaks(samples, options, margin: margin).map(found => (found.left_foot, found.right_foot))

@@ -41,7 +41,7 @@ pub fn expect_width(found: Peak, width: F64, center: F64) {
   expect found.center is some(x) and x.is_near(center, 5e-6)
 }
 
-fn only_peak(samples: [F64?], options: Options = Options {}) -> Peak {
+pub fn only_peak(samples: [F64?], options: Options = Options {}) -> Peak {
   peaks = find_peaks(samples, options)
   expect peaks.size == 1
   peaks[0]

@@ -9,6 +9,8 @@ pub fn sampled(size: Size, signal: fn(F64) -> F64) -> List<F64?> {
   List.filled_by(size, position => some(signal(F64(position))))
 }
 
+pub fn zeros(size: Size) -> List<F64?> { sampled(size, _ => 0.0) }
+
 // A Gaussian peak of height 1.
 pub fn peak(x: F64, center: F64, width: F64) -> F64 {
   (-0.5 * ((x - center) / width).powi(2)).exp()

@@ -1,0 +1,67 @@
+// What lies around a peak mustn't ruin its area.
+import math
+import peaksmooth { Options, Peak, find_peaks }
+import ./measuring { expect_peak, expect_width, only_peak }
+import ./signals { peak, sampled, unsmoothed, with_noise, zeros }
+
+const sharp = Options { ..unsmoothed, noise: 0.1 }
+const unit_noise = Options { noise: 1.0 }
+
+// Expects a peak's left foot, top and right foot, and its area to one decimal place.
+fn expect_area(found: Peak, positions: (Size, Size, Size), area: F64, is_cut: Bool) {
+  expect (found.left_foot, found.top, found.right_foot) == positions
+  expect found.area.is_near(area, 0.05)
+  expect found.is_cut == is_cut
+}
+
+// For each of 100 draws of noise, adds up the areas of the peaks whose tops are in `first..=last`.
+fn areas_in_noise(signal: [F64?], first: Size, last: Size) -> List<F64> {
+  List.filled_by(100, seed => {
+    peaks = find_peaks(with_noise(signal, 1.0, seed)).filter(found => first <= found.top <= last)
+    math.sum_of(peaks, found => found.area)
+  })
+}
+
+test "a foot doesn't run down a slope" {
+  samples = sampled(
+    60,
+    i => 2.0 * i + if i == 50.0 { 30.0 } else if 49.0 <= i <= 51.0 { 10.0 } else { 0.0 },
+  )
+  expect_peak(only_peak(samples, sharp), (47, 50, 52), [100.0, 30.0, 50.0], false)
+  expect_width(only_peak(samples, sharp), 1.5, 50.0)
+  expect_peak(only_peak(samples.reversed(), sharp), (7, 9, 12), [100.0, 30.0, 50.0], false)
+}
+
+test "nor down a decay" {
+  samples = sampled(1000, i => 500.0 * (-i / 300.0).exp() + 50.0 * peak(i, 300.0, 5.0))
+  expect_area(only_peak(samples, unit_noise), (284, 300, 315), 608.3, false)
+}
+
+test "nor to a distant step" {
+  samples = sampled(3000, i => 50.0 * peak(i, 1500.0, 10.0) + if i < 1100.0 { 0.0 } else { 100.0 })
+  expect_area(only_peak(samples, unit_noise), (1461, 1500, 1539), 1253.0, false)
+}
+
+test "a peak with a shoulder is halfway down by the ground beyond the shoulder" {
+  samples = zeros(10) + [50.0, 100.0, 80.0, 60.0, 70.0, 55.0, 45.0, 30.0, 20.0, 10.0] + zeros(20)
+  [first, second] = find_peaks(samples, sharp) else panic("there are two")
+  expect_peak(first, (8, 11, 13), [0.0, 100.0, 260.0], false)
+  expect_peak(second, (13, 14, 20), [0.0, 70.0, 260.0], false)
+}
+
+test "a peak on a steep slope in noise nearly always has its area within 6%" {
+  set_time_limit(120s)
+  areas = areas_in_noise(sampled(2000, i => i / 5.0 + 50.0 * peak(i, 1000.0, 5.0)), 990, 1010)
+  expect areas.count(area => area.is_near(626.7, 0.06 * 626.7)) >= 98
+}
+
+test "a row of peaks on an arch in noise has its mean area within 4%" {
+  signal = sampled(1000, i => {
+    var total = 300.0 * (i / 318.0).sin()
+    for center in 40..=940 by 60 { total += 50.0 * peak(i, F64(center), 3.0) }
+    total
+  })
+
+  mean = math.sum_of(areas_in_noise(signal, 20, 980), area => area) / 100.0
+  expect mean.is_near(6015.9, 0.04 * 6015.9)
+}
