@@ -65,3 +65,45 @@ test "a row of peaks on an arch in noise has its mean area within 4%" {
   mean = math.sum_of(areas_in_noise(signal, 20, 980), area => area) / 100.0
   expect mean.is_near(6015.9, 0.04 * 6015.9)
 }
+
+type Ground = slope | decay | step
+type Height = Int where 100 <= it <= 1000
+type Width = Int where 2 <= it <= 8
+type Percent = Int where 0 <= it <= 100
+
+// The ground under a peak at 0, with `x` in its widths, in units of its height. Near the peak it's
+// nearly straight, and far off it falls or rises by up to several times that height.
+fn ground_at(ground: Ground, size: F64, x: F64) -> F64 {
+  size * match ground {
+    :slope => x / 10.0
+    :decay => 10.0 * (-x / 100.0).exp()
+    :step => if x < 20.0 { 10.0 } else { 0.0 }
+  }
+}
+
+test "whatever the ground does far away, a peak's feet and area stay near the truth" (
+  ground: Ground,
+  size: Percent,
+  height: Height,
+  width: Width,
+  is_upside_down: Bool,
+  is_reversed: Bool,
+) {
+  scale = F64(if is_upside_down { -size } else { size }) / 100.0
+  var samples = sampled(120 * width + 1, i => {
+    x = i / F64(width) - 60.0
+    F64(height) * (peak(x, 0.0, 1.0) + ground_at(ground, scale, x))
+  })
+
+  if is_reversed { samples.reverse() }
+  peaks = find_peaks(samples, Options { ..unit_noise, max_window: 19 })
+  found =
+    peaks.first_where(found => (found.top - 60 * width).abs() <= width) else panic("it's lost")
+  expect found.right_foot - found.left_foot <= 12 * width
+
+  // An uphill valley cuts off up to 3% as a tail. The decay's bend is worth up to 3% more, since
+  // baselines are taken as straight.
+  truth = F64(height * width) * math.tau.sqrt()
+  tolerance = if ground is :decay { 0.06 } else { 0.03 }
+  expect found.area.is_near(truth, tolerance * truth) and not found.is_cut
+}
