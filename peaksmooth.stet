@@ -299,7 +299,7 @@ fn Smoothed.extents(self, profile: Profile, significance: F64) -> List<Extent> {
     }
   }
 
-  search.summits(@bands(significance)).map(summit => Extent.new(profile, summit))
+  feet.of_each(profile, search.summits(@bands(significance)))
 }
 
 fn Smoothed.bands(self, significance: F64) -> List<Band?> {

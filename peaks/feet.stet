@@ -21,27 +21,64 @@ pub spec fn are_apart(extents: [Extent]) -> Bool {
     }
 }
 
-pub fn Extent.new(profile: Profile, summit: Summit) -> Extent {
-  require summit.left_valley < summit.top < summit.right_valley
+// Returns each summit's top, and its feet before a margin moves them.
+pub fn of_each(profile: Profile, summits: [Summit]) -> List<Extent> {
+  require every summit in summits { summit.left_valley < summit.top < summit.right_valley }
 
-  claim result.top == summit.top and result.stretch == summit.stretch
-  claim summit.left_valley
-    <= result.left_foot
-    < summit.top
-    < result.right_foot
-    <= summit.right_valley
-
-  Extent {
-    stretch: summit.stretch,
-    left_foot: foot(profile, summit.top, summit.left_valley),
-    top: summit.top,
-    right_foot: foot(profile, summit.top, summit.right_valley),
+  claim result.size == summits.size
+  claim every i, extent in result {
+    extent.top == summits[i].top
+      and extent.stretch == summits[i].stretch
+      and summits[i].left_valley <= extent.left_foot < extent.top
+      and extent.top < extent.right_foot <= summits[i].right_valley
   }
+
+  levels = halfway_levels(profile, summits)
+  List.filled_by(summits.size, i => {
+    summit = summits[i]
+    Extent {
+      stretch: summit.stretch,
+      left_foot: foot(profile, summit.top, summit.left_valley, levels[i].left),
+      top: summit.top,
+      right_foot: foot(profile, summit.top, summit.right_valley, levels[i].right),
+    }
+  })
 }
 
-fn foot(profile: Profile, top: Size, valley: Size) -> Size {
-  // Each is halved first, since their sum could overflow.
-  halfway = profile.value(top) / 2.0 + profile.value(valley) / 2.0
+// A smoothed value for each side of a top.
+data Sides { left: F64, right: F64 }
+
+// A side is halfway down to its valley, but no lower than the stretch's valleys go on the other
+// side. A fall beyond that is the baseline's, and not the peak's.
+fn halfway_levels(profile: Profile, summits: [Summit]) -> List<Sides> {
+  valleys = summits.map(summit => {
+    Sides { left: profile.value(summit.left_valley), right: profile.value(summit.right_valley) }
+  })
+
+  var lowest = copy valleys
+  for i in 1..summits.size {
+    if summits[i - 1].stretch == summits[i].stretch {
+      lowest[i].left = min(lowest[i].left, lowest[i - 1].left)
+    }
+  }
+
+  for i in reverse 1..summits.size {
+    if summits[i - 1].stretch == summits[i].stretch {
+      lowest[i - 1].right = min(lowest[i - 1].right, lowest[i].right)
+    }
+  }
+
+  List.filled_by(summits.size, i => {
+    // Each is halved first, since their sum could overflow.
+    half_top = profile.value(summits[i].top) / 2.0
+    Sides {
+      left: half_top + max(valleys[i].left, lowest[i].right) / 2.0,
+      right: half_top + max(valleys[i].right, lowest[i].left) / 2.0,
+    }
+  })
+}
+
+fn foot(profile: Profile, top: Size, valley: Size, halfway: F64) -> Size {
   (direction, distance) = (if valley < top { -1 } else { 1 }, (valley - top).abs())
 
   var steps = 1

@@ -14,7 +14,7 @@ test "a foot is three times as far as the first value that's halfway down, or at
   expect feet(ramp + [20.5, 40.0, 30.0, 21.0, 0.0, 1.0], unsmoothed) == [(3, 12)]
 }
 
-test "each side is halfway down by its own valley" {
+test "the side with the higher valley is halfway down by that valley" {
   samples = sampled(21, i => if i < 10.0 { i } else if i == 10.0 { 60.0 } else { 66.0 - i })
   expect feet(samples, unsmoothed) == [(7, 19)]
   expect feet(samples.reversed(), unsmoothed) == [(1, 13)]

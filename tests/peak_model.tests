@@ -64,9 +64,16 @@ fn walk(from: Int, to: Int) -> List<Int> {
   })
 }
 
-fn foot_of(spots: [Spot], top: Int, valley: Int) -> Int {
-  path = walk(top, valley)
-  halfway = (spots[top].value + spots[valley].value) / 2.0
+// `turn` is a top's place among the turns, and `side` is -1 for its left or 1 for its right.
+fn halfway_of(spots: [Spot], turns: [Int], turn: Int, side: Int) -> F64 {
+  across = walk(turn - side, if side < 0 { turns.size - 1 } else { 0 }).filter(t => t % 2 == 0)
+  lowest = across.map(t => spots[turns[t]].value).min() else panic("a top has two valleys")
+  (spots[turns[turn]].value + max(spots[turns[turn + side]].value, lowest)) / 2.0
+}
+
+fn foot_of(spots: [Spot], turns: [Int], turn: Int, side: Int) -> Int {
+  valley = turns[turn + side]
+  (path, halfway) = (walk(turns[turn], valley), halfway_of(spots, turns, turn, side))
   steps = path.find_where(i => spots[i].value <= halfway) else panic("the valley is lower")
   path.get(3 * steps) else valley
 }
@@ -111,8 +118,12 @@ fn crossing_of(excesses: [F64], top: Int, foot: Int) -> F64? {
 fn peaks_of(spots: [Spot], spacing: F64, margin: Size) -> List<Peak> {
   turns = turns_of(spots)
   found = List.filled_by(turns.size / 2, n => {
-    (before, top, after) = (turns[2 * n], turns[2 * n + 1], turns[2 * n + 2])
-    Feet { left: foot_of(spots, top, before), top, right: foot_of(spots, top, after) }
+    turn = 2 * n + 1
+    Feet {
+      left: foot_of(spots, turns, turn, -1),
+      top: turns[turn],
+      right: foot_of(spots, turns, turn, 1),
+    }
   })
 
   all = with_margin(found, margin, spots.size)
