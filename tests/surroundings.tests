@@ -107,3 +107,33 @@ test "whatever the ground does far away, a peak's feet and area stay near the tr
   tolerance = if ground is :decay { 0.06 } else { 0.03 }
   expect found.area.is_near(truth, tolerance * truth) and not found.is_cut
 }
+
+fn twins(valley: F64) -> List<F64?> {
+  half: List<F64?> = zeros(10) + [50.0, 100.0, 70.0, 65.0, 60.0, 55.0]
+  half + [some(valley)] + half.reversed()
+}
+
+test "neighbors share a valley that's above the halfway levels of their far sides" {
+  [first, second] = find_peaks(twins(51.0), sharp) else panic("there are two")
+  expect_peak(first, (8, 11, 16), [0.0, 100.0, 425.5], false)
+  expect_peak(second, (16, 21, 23), [0.0, 100.0, 425.5], false)
+}
+
+test "they stay apart if it only touches those" {
+  [first, second] = find_peaks(twins(50.0), sharp) else panic("there are two")
+  expect_area(first, (8, 11, 14), 150.0, false)
+  expect_area(second, (18, 21, 23), 186.667, false)
+}
+
+test "or if it's above only one of them" {
+  var samples = twins(51.0)
+  samples[each(11, 21)] = 102.0
+  [first, second] = find_peaks(samples, sharp) else panic("there are two")
+  expect first.right_foot < second.left_foot
+}
+
+test "two overlapping peaks in noise nearly always have their total area within 2%" {
+  signal = sampled(800, i => 100.0 * (peak(i, 400.0, 20.0) + peak(i, 445.0, 20.0)))
+  areas = areas_in_noise(signal, 380, 465)
+  expect areas.count(area => area.is_near(10_026.5, 0.02 * 10_026.5)) >= 98
+}
