@@ -137,3 +137,21 @@ test "two overlapping peaks in noise nearly always have their total area within 
   areas = areas_in_noise(signal, 380, 465)
   expect areas.count(area => area.is_near(10_026.5, 0.02 * 10_026.5)) >= 98
 }
+
+// From a dip that's barely clear to one that's about three quarters as high as the tops.
+type Distance = Int where 44 <= it <= 56
+
+test "however noise falls on two overlapping peaks, each gets about its own area" (
+  distance: Distance,
+  level: i16,
+  seed: u16,
+) {
+  signal = sampled(400, i => {
+    F64(level) + 100.0 * (peak(i, 170.0, 20.0) + peak(i, F64(170 + distance), 20.0))
+  })
+
+  peaks = find_peaks(with_noise(signal, 1.0, seed), unit_noise)
+  areas = peaks.filter(found => 150 <= found.top <= 190 + distance).map(found => found.area)
+  expect math.sum_of(areas, area => area).is_near(10_026.5, 0.05 * 10_026.5)
+  expect areas.size == 1 or areas.all(area => area.is_near(5013.3, 0.25 * 5013.3))
+}
