@@ -111,13 +111,14 @@ a peak, and starts the next valley. Ties go to the earliest.
 Each side of a top has a *halfway level*. That's halfway from the top down to the higher of two
 values: that side's valley, and the lowest of all the stretch's valleys on the top's other side. So
 a slope or a step that falls away on one side isn't taken for part of the peak. All these values are
-smoothed ones.
+smoothed ones. Two neighbors share their valley as a foot if its smoothed value is above the halfway
+levels of both their far sides. Touching isn't enough.
 
 A position's *reading* is its sample, or its smoothed value if that's absent.
 
 | Field | Meaning |
 |-|-|
-| `top`, `left_foot`, `right_foot` | Positions. A foot is three times as far from the top as the first smoothed value at or below that side's halfway level, or at the valley if that's nearer. The margin then moves it outward. |
+| `top`, `left_foot`, `right_foot` | Positions. A foot is three times as far from the top as the first smoothed value at or below that side's halfway level, or at the valley if that's nearer or shared. The margin then moves it outward. |
 | `baseline` | The baseline at the top. Peaks that share a foot are a group, with one straight line through the mean position and reading of its two flanks. A flank runs outward from an outer foot, as far as that is from its top, but not past another peak's foot or the stretch's end. |
 | `height` | The top's smoothed value less the baseline. |
 | `area` | That of the readings less the baseline, from foot to foot, by the trapezoid rule. It may be negative. |

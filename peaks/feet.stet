@@ -35,14 +35,28 @@ pub fn of_each(profile: Profile, summits: [Summit]) -> List<Extent> {
 
   levels = halfway_levels(profile, summits)
   List.filled_by(summits.size, i => {
-    summit = summits[i]
-    Extent {
-      stretch: summit.stretch,
-      left_foot: foot(profile, summit.top, summit.left_valley, levels[i].left),
-      top: summit.top,
-      right_foot: foot(profile, summit.top, summit.right_valley, levels[i].right),
+    Summit { stretch, left_valley, top, right_valley } = summits[i]
+    left_foot = if i > 0 and overlaps_next(profile, summits, levels, i - 1) {
+      left_valley
+    } else {
+      foot(profile, top, left_valley, levels[i].left)
     }
+
+    right_foot = if i + 1 < summits.size and overlaps_next(profile, summits, levels, i) {
+      right_valley
+    } else {
+      foot(profile, top, right_valley, levels[i].right)
+    }
+
+    Extent { stretch, left_foot, top, right_foot }
   })
+}
+
+// Whether a peak and the next have a valley between them that's too high to be the baseline.
+fn overlaps_next(profile: Profile, summits: [Summit], levels: [Sides], i: Size) -> Bool {
+  valley = summits[i].right_valley
+  valley == summits[i + 1].left_valley
+    and profile.value(valley) > max(levels[i].left, levels[i + 1].right)
 }
 
 // A smoothed value for each side of a top.

@@ -117,7 +117,7 @@ fn crossing_of(excesses: [F64], top: Int, foot: Int) -> F64? {
 
 fn peaks_of(spots: [Spot], spacing: F64, margin: Size) -> List<Peak> {
   turns = turns_of(spots)
-  found = List.filled_by(turns.size / 2, n => {
+  var found = List.filled_by(turns.size / 2, n => {
     turn = 2 * n + 1
     Feet {
       left: foot_of(spots, turns, turn, -1),
@@ -125,6 +125,15 @@ fn peaks_of(spots: [Spot], spacing: F64, margin: Size) -> List<Peak> {
       right: foot_of(spots, turns, turn, 1),
     }
   })
+
+  for n in 1..found.size {
+    valley = turns[2 * n]
+    far_sides = [halfway_of(spots, turns, 2 * n - 1, -1), halfway_of(spots, turns, 2 * n + 1, 1)]
+    if far_sides.all(level => spots[valley].value > level) {
+      found[n - 1].right = valley
+      found[n].left = valley
+    }
+  }
 
   all = with_margin(found, margin, spots.size)
   all.map(feet => {
