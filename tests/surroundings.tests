@@ -155,3 +155,35 @@ test "however noise falls on two overlapping peaks, each gets about its own area
   expect math.sum_of(areas, area => area).is_near(10_026.5, 0.05 * 10_026.5)
   expect areas.size == 1 or areas.all(area => area.is_near(5013.3, 0.25 * 5013.3))
 }
+
+fn before_a_rise(rise: F64) -> List<F64?> {
+  zeros(8) + [10.0, 20.0, 10.0, 0.0, 2.0, some(rise), 90.0]
+}
+
+test "a flank stops before a value that's above its top, and that cuts it" {
+  samples = before_a_rise(30.0)
+  expect_peak(only_peak(samples, sharp), (6, 9, 11), [0.642857, 19.357143, 37.142857], true)
+  expect_area(only_peak(samples.reversed(), sharp), (3, 5, 7), 37.818, true)
+}
+
+test "it takes in one that's level with its top" {
+  expect_area(only_peak(before_a_rise(20.0), sharp), (6, 9, 11), 20.444, false)
+}
+
+fn small_and_tall(size: Size) -> List<F64?> {
+  sampled(size, i => 20.0 * peak(i, 50.0, 3.0) + 1000.0 * peak(i, 72.0, 3.0))
+}
+
+test "a tall peak that an end or a gap cuts off leaves its neighbor low, and cut" {
+  whole = small_and_tall(200)
+  samples = each(small_and_tall(73), whole[..70] + List<F64?>.filled(4, none) + whole[74..])
+  found = only_peak(samples, unit_noise)
+  expect_area(found, (35, 50, 58), 111.1, true)
+  expect found.height.is_near(15.9, 0.05)
+}
+
+test "one that's whole leaves it as it is" {
+  [small, tall] = find_peaks(small_and_tall(200), unit_noise) else panic("there are two")
+  expect small.area.is_near(143.7, 0.05) and not small.is_cut
+  expect tall.area.is_near(7513.0, 0.05) and not tall.is_cut
+}
