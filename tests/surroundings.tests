@@ -187,3 +187,27 @@ test "one that's whole leaves it as it is" {
   expect small.area.is_near(143.7, 0.05) and not small.is_cut
   expect tall.area.is_near(7513.0, 0.05) and not tall.is_cut
 }
+
+type Separation = Int where 7 <= it <= 14
+type Power = Int where 1 <= it <= 9
+
+test "however tall a peak that's cut off is, its neighbor stays above the baseline" (
+  width: Width,
+  separation: Separation,
+  power: Power,
+  is_cut_by_gap: Bool,
+  is_reversed: Bool,
+) {
+  // A taller peak has a longer tail, so it's put further off.
+  (center, end) = (20 * width, (20 + separation + power / 2) * width)
+  var samples = sampled(end + 1, i => {
+    100.0 * (peak(i, F64(center), F64(width)) + 10.0.powi(power) * peak(i, F64(end), F64(width)))
+  })
+
+  if is_cut_by_gap { samples += List<F64?>.filled(4, none) + zeros(20) }
+  if is_reversed { samples.reverse() }
+  found = only_peak(samples, Options { ..unit_noise, max_window: 19 })
+  truth = F64(100 * width) * math.tau.sqrt()
+  expect found.height > 50.0
+  expect 0.0 < found.area < 1.01 * truth
+}
