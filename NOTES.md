@@ -65,7 +65,7 @@
 - Only bands allow for rounding. Feet and crossings compare the smoothed values as they're reported.
 - A band whose reach overflows isn't refused. Nothing is clearly above or below it.
 - A flank may include another peak's foot. One that stops there isn't cut, even if it would
-  otherwise have passed the stretch's end.
+  otherwise have passed the stretch's end, or met a value above its top.
 - A peak is refused, at its top, if one of its measures overflows, or a difference or sum on the way
   to one does.
 - A margin moves each foot outward by that many positions, even past its valley, but not past its

@@ -119,11 +119,11 @@ A position's *reading* is its sample, or its smoothed value if that's absent.
 | Field | Meaning |
 |-|-|
 | `top`, `left_foot`, `right_foot` | Positions. A foot is three times as far from the top as the first smoothed value at or below that side's halfway level, or at the valley if that's nearer or shared. The margin then moves it outward. |
-| `baseline` | The baseline at the top. Peaks that share a foot are a group, with one straight line through the mean position and reading of its two flanks. A flank runs outward from an outer foot, as far as that is from its top, but not past another peak's foot or the stretch's end. |
+| `baseline` | The baseline at the top. Peaks that share a foot are a group, with one straight line through the mean position and reading of its two flanks. A flank runs outward from an outer foot, as far as that is from its top, but not past another peak's foot or the stretch's end. It also stops before the first smoothed value beyond its foot that's above its own top's. |
 | `height` | The top's smoothed value less the baseline. |
 | `area` | That of the readings less the baseline, from foot to foot, by the trapezoid rule. It may be negative. |
 | `width`, `center` | The distance between the interpolated crossings of half the height, and their middle. Both are none if the height isn't positive, or a side doesn't fall that far by its foot. |
-| `is_cut` | Whether a stretch's end shortened either flank of its group. |
+| `is_cut` | Whether a stretch's end, or such a value, shortened either flank of its group. |
 
 The center is multiplied by `spacing`, and the width and area by its absolute value.
 

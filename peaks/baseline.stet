@@ -2,7 +2,8 @@
 import ./feet { Extent }
 import ./profile { Profile }
 
-// The mean position and mean reading beside a group. It's cut if its stretch's end shortened it.
+// The mean position and mean reading beside a group. It's cut if its stretch's end, or ground
+// that's higher than its top, shortened it.
 type Flank { position: F64, reading: F64, is_cut: Bool }
 
 pub type Baseline { left: Flank, right: Flank }
@@ -28,15 +29,24 @@ pub fn under_each(profile: Profile, extents: [Extent]) -> List<Baseline> {
 fn left_flank(profile: Profile, extent: Extent, other_foot: Size?) -> Flank {
   reach = extent.left_foot - (extent.top - extent.left_foot)
   wanted = if other_foot is some(foot) { max(reach, foot) } else { reach }
-  first = max(wanted, extent.stretch.start)
+  first = flank_end(profile, extent.top, extent.left_foot, max(wanted, extent.stretch.start))
   Flank.new(profile, first, extent.left_foot, first != wanted)
 }
 
 fn right_flank(profile: Profile, extent: Extent, other_foot: Size?) -> Flank {
   reach = extent.right_foot + (extent.right_foot - extent.top)
   wanted = if other_foot is some(foot) { min(reach, foot) } else { reach }
-  last = min(wanted, extent.stretch.end - 1)
+  last = flank_end(profile, extent.top, extent.right_foot, min(wanted, extent.stretch.end - 1))
   Flank.new(profile, extent.right_foot, last, last != wanted)
+}
+
+// Goes from a foot to `limit`, but stops before a value that's above the top's. That's no baseline,
+// and may be a peak that's cut off, which has no foot to stop at.
+fn flank_end(profile: Profile, top: Size, foot: Size, limit: Size) -> Size {
+  (ceiling, direction) = (profile.value(top), (limit - foot).sign())
+  var end = foot
+  while end != limit and profile.value(end + direction) <= ceiling { end += direction }
+  end
 }
 
 fn Flank.new(profile: Profile, first: Size, last: Size, is_cut: Bool) -> Flank {

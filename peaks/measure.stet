@@ -23,8 +23,8 @@ pub data Peak {
   width: F64?,
   center: F64?,
 
-  // Whether the series' end or a missing position shortened a flank of this peak's group, so that
-  // its baseline rests on fewer readings.
+  // Whether the series' end, a missing position or a value above the flank's own top shortened a
+  // flank of this peak's group, so that its baseline rests on fewer readings.
   is_cut: Bool,
 }
 

@@ -123,10 +123,18 @@ test "a baseline of whole numbers is exact" {
   expect found.left_foot == 4 and found.baseline == 4.0
 }
 
-test "a peak that isn't above its baseline has no width, and its area is negative" {
+test "a flank doesn't climb a wall" {
   wall = each(40.0, 100.0)
   found = only_peak([wall, 0.0, 20.0, 0.0, wall], unsmoothed)
-  expect_peak(found, (1, 2, 3), [wall / 2.0, 20.0 - wall / 2.0, 20.0 - wall], false)
+  expect_peak(found, (1, 2, 3), [0.0, 20.0, 20.0], true)
+}
+
+// The margin puts its feet on the walls.
+test "a peak that isn't above its baseline has no width, and its area is negative" {
+  wall = each(20.0, 50.0)
+  peaks = find_peaks([wall, 0.0, 20.0, 0.0, wall], unsmoothed, margin: 1)
+  [found] = peaks else panic("there's one")
+  expect_peak(found, (0, 2, 4), [wall, 20.0 - wall, 20.0 - 3.0 * wall], true)
   expect found.width is none and found.center is none
 }
 

@@ -96,7 +96,7 @@ fn with_margin(take found: List<Feet>, margin: Size, size: Size) -> List<Feet> {
 fn flank_of(spots: [Spot], all: [Feet], top: Int, foot: Int) -> (F64, F64, Bool) {
   var members = List<Int>(), is_cut = false
   for i in walk(foot, 2 * foot - top) {
-    is_cut = not (0 <= i < spots.size)
+    is_cut = not (0 <= i < spots.size) or (i != foot and spots[i].value > spots[top].value)
     if is_cut { break }
     members.push(i)
     if all.any(other => other.top != top and (other.left == i or other.right == i)) { break }
