@@ -26,6 +26,11 @@ pub fn repeated(samples: [F64?], times: Size) -> List<F64?> {
   List.filled_by(times * samples.size, position => samples[position % samples.size])
 }
 
+// Drops the samples in `start..end`.
+pub fn with_gap(samples: [F64?], start: Size, end: Size) -> List<F64?> {
+  samples[..start] + List<F64?>.filled(end - start, none) + samples[end..]
+}
+
 // Drops each sample with the given probability.
 pub fn with_gaps(samples: [F64?], probability: F64, seed: Int = 2) -> List<F64?> {
   var rng = random.new(seed)

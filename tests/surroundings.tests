@@ -2,7 +2,7 @@
 import math
 import peaksmooth { Options, Peak, find_peaks }
 import ./measuring { expect_peak, expect_width, only_peak }
-import ./signals { peak, sampled, unsmoothed, with_noise, zeros }
+import ./signals { peak, sampled, unsmoothed, with_gap, with_noise, zeros }
 
 const sharp = Options { ..unsmoothed, noise: 0.1 }
 const unit_noise = Options { noise: 1.0 }
@@ -175,8 +175,7 @@ fn small_and_tall(size: Size) -> List<F64?> {
 }
 
 test "a tall peak that an end or a gap cuts off leaves its neighbor low, and cut" {
-  whole = small_and_tall(200)
-  samples = each(small_and_tall(73), whole[..70] + List<F64?>.filled(4, none) + whole[74..])
+  samples = each(small_and_tall(73), with_gap(small_and_tall(200), 70, 74))
   found = only_peak(samples, unit_noise)
   expect_area(found, (35, 50, 58), 111.1, true)
   expect found.height.is_near(15.9, 0.05)

@@ -1,0 +1,15 @@
+// A filled gap may hold a peak's top, but it mustn't make a peak.
+import peaksmooth { Options, find_peaks }
+import ./measuring { only_peak }
+import ./signals { peak, sampled, with_gap, zeros }
+
+test "a gap beside a step makes no peak" {
+  expect find_peaks(with_gap(zeros(20) + sampled(20, _ => 600.0), 21, 22)).is_empty()
+}
+
+test "a long gap over a top doesn't split the peak" {
+  samples = with_gap(sampled(1000, i => 100.0 * peak(i, 500.0, 5.0)), 495, 505)
+  found = only_peak(samples, Options { noise: 1.0, neighborhood: 21 })
+  expect (found.left_foot, found.top, found.right_foot) == (485, 500, 512)
+  expect found.area.is_near(965.2, 0.05)
+}
