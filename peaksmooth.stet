@@ -10,7 +10,7 @@ import ./peaks/baseline
 import ./peaks/feet { Extent }
 import ./peaks/measure
 import ./peaks/profile { Profile }
-import ./peaks/rule as peak_rule { stands_out }
+import ./peaks/rule as peak_rule { rests_on_samples, stands_out }
 import ./peaks/search
 import ./problem
 import ./smoothing/growth { is_ladder }
@@ -180,19 +180,22 @@ pub fn find_peaks(
   }
 
   // Each top is clearly above a valley on each side, which its foot passes by at most the margin.
-  // Wherever a position is clearly above an earlier and a later one of its stretch, a top lies
-  // between those two.
+  // Filled values alone never make a peak: the valleys have samples, and a sample at the top or
+  // beside its gap is clearly above them too.
   spec bands = smoothing.bands(significance)
   claim if succeeds {
     every peak in result {
       any before in 0..=peak.left_foot + margin {
         any after in peak.right_foot - margin..samples.size {
           stands_out(bands, before, peak.top, after)
+            and rests_on_samples(bands, samples, before, peak.top, after)
         }
       }
     }
   }
 
+  // Wherever a position is clearly above an earlier and a later one of its stretch, a top lies
+  // between those two.
   claim if succeeds {
     every before in 0..samples.size {
       every middle in 0..samples.size {

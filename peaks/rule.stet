@@ -1,5 +1,6 @@
 // The words that claims use for a series' bands, where a missing position has none. None of it is
 // compiled.
+import ../smoothing/presence { is_present }
 import ../smoothing/window { Window }
 import ./band { Band }
 
@@ -30,4 +31,38 @@ pub spec fn stands_out(bands: [Band?], before: Int, middle: Int, after: Int) -> 
     and is_unbroken(bands, before, after + 1)
     and is_above(bands, middle, before)
     and is_above(bands, middle, after)
+}
+
+// Whether it does so, and all three positions have samples.
+pub spec fn sample_stands_out(
+  bands: [Band?],
+  samples: [F64?],
+  before: Int,
+  middle: Int,
+  after: Int,
+) -> Bool {
+  stands_out(bands, before, middle, after)
+    and is_present(samples, before)
+    and is_present(samples, middle)
+    and is_present(samples, after)
+}
+
+// Whether `top` is the position `middle`, or is in a gap that touches it.
+pub spec fn is_at_or_beside(samples: [F64?], top: Int, middle: Int) -> Bool {
+  (every position in top..middle { not is_present(samples, position) })
+    and every position in middle + 1..=top { not is_present(samples, position) }
+}
+
+// Whether `top` is at a sample that stands out from the two others, or in a gap that touches one.
+pub spec fn rests_on_samples(
+  bands: [Band?],
+  samples: [F64?],
+  before: Int,
+  top: Int,
+  after: Int,
+) -> Bool {
+  any middle in before..after {
+    sample_stands_out(bands, samples, before, middle, after)
+      and is_at_or_beside(samples, top, middle)
+  }
 }

@@ -13,3 +13,20 @@ test "a long gap over a top doesn't split the peak" {
   expect (found.left_foot, found.top, found.right_foot) == (485, 500, 512)
   expect found.area.is_near(965.2, 0.05)
 }
+
+type Degree = Int where 0 <= it <= 4
+
+test "samples that only rise or only fall have no peak, whichever are absent" (
+  steps: List<u8?>,
+  degree: Degree,
+) {
+  var level = 0.0, samples = List<F64?>()
+  for step in steps {
+    if step is some(size) { level += F64(size).powi(2) }
+    samples.grow_by(1 + samples.size % 3, step.map(_ => level))
+  }
+
+  options = Options { degree, max_window: 19, noise: 0.0 }
+  expect find_peaks(samples, options).is_empty()
+  expect find_peaks(samples.reversed(), options).is_empty()
+}
