@@ -21,7 +21,7 @@
 8. With no `noise` given and `min_window` at 1, a series with fewer than twenty present samples has
    none of them moved by more than rounding.
 9. Each peak's top is clearly above its two valleys. Wherever a position is clearly above an earlier
-   and a later one of its stretch, a top lies between those two.
+   and a later one of its stretch, and all three have samples, a top lies between those two.
 10. No area counts twice. Each top is strictly between its feet, with no missing position between
     them, and two peaks share at most a foot. That holds at any margin.
 11. With a margin of 0, the feet stay where they were found, so no answer changes.

@@ -106,7 +106,9 @@ an allowance for rounding. That's 5 by default, and has to be finite and not neg
 Missing positions split the series into stretches, and filled gaps don't. From a stretch's start,
 the *valley* is the position with the lowest upper edge, until one is clearly above it. From there
 the *top* is the position with the highest lower edge, until one is clearly below it. That confirms
-a peak, and starts the next valley. Ties go to the earliest.
+a peak, and starts the next valley. This search passes over positions whose sample is absent. Then
+each confirmed top moves to the position with the highest lower edge, among itself and the filled
+gaps that touch it. Ties go to the earliest.
 
 Each side of a top has a *halfway level*. That's halfway from the top down to the higher of two
 values: that side's valley, and the lowest of all the stretch's valleys on the top's other side. So

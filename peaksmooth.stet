@@ -10,7 +10,7 @@ import ./peaks/baseline
 import ./peaks/feet { Extent }
 import ./peaks/measure
 import ./peaks/profile { Profile }
-import ./peaks/rule as peak_rule { rests_on_samples, stands_out }
+import ./peaks/rule as peak_rule { rests_on_samples, sample_stands_out, stands_out }
 import ./peaks/search
 import ./problem
 import ./smoothing/growth { is_ladder }
@@ -194,13 +194,13 @@ pub fn find_peaks(
     }
   }
 
-  // Wherever a position is clearly above an earlier and a later one of its stretch, a top lies
-  // between those two.
+  // Wherever a position is clearly above an earlier and a later one of its stretch, and all three
+  // have samples, a top lies between those two.
   claim if succeeds {
     every before in 0..samples.size {
       every middle in 0..samples.size {
         every after in 0..samples.size {
-          if stands_out(bands, before, middle, after) {
+          if sample_stands_out(bands, samples, before, middle, after) {
             any peak in result { before < peak.top < after }
           }
         }
@@ -295,14 +295,14 @@ fn Smoothed.extents(self, profile: Profile, significance: F64) -> List<Extent> {
   claim every before in 0..bands.size {
     every middle in 0..bands.size {
       every after in 0..bands.size {
-        if stands_out(bands, before, middle, after) {
+        if sample_stands_out(bands, profile.samples, before, middle, after) {
           any extent in result { before < extent.top < after }
         }
       }
     }
   }
 
-  feet.of_each(profile, search.summits(@bands(significance)))
+  feet.of_each(profile, search.summits(@bands(significance), profile.samples))
 }
 
 fn Smoothed.bands(self, significance: F64) -> List<Band?> {

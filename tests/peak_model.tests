@@ -9,7 +9,7 @@ const rounding_allowance = 1e-10
 // Numbers that are this close are equal in exact arithmetic.
 const tie = 1e-12
 
-data Spot { position: Int, value: F64, reading: F64, low: F64, high: F64 }
+data Spot { position: Int, is_filled: Bool, value: F64, reading: F64, low: F64, high: F64 }
 
 // These count from the start of a stretch.
 data Feet { left: Int, top: Int, right: Int }
@@ -20,7 +20,8 @@ fn stretches(samples: [F64?], options: Options, significance: F64) -> List<List<
     if entry is some(point) {
       (value, reading) = (point.value, samples[position] else point.value)
       reach = significance * point.standard_error + rounding_allowance
-      spot = Spot { position, value, reading, low: value - reach, high: value + reach }
+      is_filled = samples[position] is none
+      spot = Spot { position, is_filled, value, reading, low: value - reach, high: value + reach }
       found[found.size - 1].push(spot)
     } else {
       found.push([])
@@ -32,8 +33,10 @@ fn stretches(samples: [F64?], options: Options, significance: F64) -> List<List<
 
 // Returns valleys and confirmed tops by turns, with a valley at each end.
 fn turns_of(spots: [Spot]) -> List<Int> {
-  var turns: List<Int> = [0]
+  start = spots.find_where(spot => not spot.is_filled) else return []
+  var turns: List<Int> = [start]
   for i, spot in spots {
+    if spot.is_filled { continue }
     last = turns.size - 1
     best = spots[turns[last]]
     if last % 2 == 0 {
@@ -52,7 +55,14 @@ fn turns_of(spots: [Spot]) -> List<Int> {
   }
 
   if turns.size % 2 == 0 { _ = turns.pop() }
+  for turn in 1..turns.size by 2 { turns[turn] = moved_top(spots, turns[turn]) }
   turns
+}
+
+fn moved_top(spots: [Spot], top: Int) -> Int {
+  choices = walk(0, spots.size - 1).filter(i => walk(top, i)[1..].all(j => spots[j].is_filled))
+  choices.first_where(i => choices.all(j => spots[j].low <= spots[i].low + tie))
+    else panic("one is highest")
 }
 
 // Lists the positions from one to another, in either direction, with both included.
