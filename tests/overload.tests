@@ -1,5 +1,5 @@
 // Huge samples, such as an instrument's overload code, mustn't affect the peaks that are far away.
-import peaksmooth { Options, find_peaks }
+import peaksmooth { Options, Peak, find_peaks }
 import ./measuring { expect_peak }
 import ./signals { with_gap, zeros }
 
@@ -26,4 +26,84 @@ test "nor hide one in their own stretch, when they cancel" {
   peaks = find_peaks(samples, Options { degree: 0, min_window: 5, max_window: 5, noise: 1.0 })
   found = peaks.first_where(found => found.top == 798) else panic("it's lost")
   expect found.height.is_near(20.0, 1e-9) and found.area.is_near(100.0, 1e-9)
+}
+
+table Glitch | sign: F64? {
+  quiet      | 0.0
+  up         | 1.0
+  down       | -1.0
+  absent     | none
+}
+
+type Bumps = List<u8> where it.size <= 8
+type Choice = Int where 0 <= it <= 2
+type Degree = Int where 0 <= it <= 3
+
+data Setting { degree: Degree, level: Choice, smallest: Choice, noise: Choice, is_reversed: Bool }
+
+// Puts `far` just beyond the reach of a window that holds a glitch, and finds the peaks. The last
+// `gap` positions between them are absent.
+fn peaks_with(
+  glitches: [Glitch],
+  code: F64,
+  gap: Size,
+  far: [F64?],
+  setting: Setting,
+) -> List<Peak> {
+  near = glitches.map(glitch => glitch.sign.map(sign => sign * code))
+  level = [0.0, 0.1, -7.0][setting.level]
+  var samples = (near + with_gap(zeros(6), 6 - gap, 6) + far).map(x => x.map(y => level + y))
+  if setting.is_reversed { samples.reverse() }
+
+  options = Options {
+    degree: setting.degree,
+    min_window: 1 + 2 * setting.smallest,
+    max_window: 13,
+    noise: [0.0, 0.1, 1.0][setting.noise],
+  }
+
+  find_peaks(samples, options)
+}
+
+// Few patterns cancel exactly, so each setting tries all of them.
+fn all_glitches() -> List<List<Glitch>> {
+  List.filled_by(4.pow(3), pattern => List.filled_by(3, i => Glitch.all[pattern / 4.pow(i) % 4]))
+}
+
+test "no huge samples change the peaks of a stretch whose windows can't reach them" (
+  before: Bumps,
+  setting: Setting,
+) {
+  set_time_limit(120s)
+  bumps = before.map(size => some(F64(size % 4) / 10.0))
+  far = each(zeros(0), bumps) + zeros(10) + [100.0] + zeros(10)
+  gap = setting.degree + 2  // This is the shortest that isn't filled.
+  start = if setting.is_reversed { 0 } else { 9 }
+  for glitches in all_glitches() {
+    answers = [0.0, 1e20].map(code => {
+      peaks_with(glitches, code, gap, far, setting)
+        .filter(found => start <= found.top < start + far.size)
+    })
+
+    expect not answers[0].is_empty() and answers[1] == answers[0]
+  }
+}
+
+// A huge dip is a valley, so here a foot may move along the level.
+test "nor the size of a peak that's far along their own stretch" (setting: Setting) {
+  far = zeros(40) + [100.0] + zeros(20)
+  for glitches in all_glitches() {
+    [wanted] = peaks_with(glitches, 0.0, 0, far, setting) else panic("there's one")
+    peaks = peaks_with(glitches, 9.9e37, 0, far, setting)
+    found = peaks.first_where(found => found.top == wanted.top) else panic("it's lost")
+
+    // The level between a dip and this peak's ringing is a false peak, which can join its group.
+    if peaks.any(
+      other => other.right_foot == found.left_foot or other.left_foot == found.right_foot
+    ) {
+      continue
+    }
+
+    expect found.height.is_near(wanted.height, 1e-9) and found.area.is_near(wanted.area, 1e-9)
+  }
 }
