@@ -27,6 +27,8 @@
 11. With a margin of 0, the feet stay where they were found, so no answer changes.
 12. A margin never changes which peaks are found, or their tops.
 13. A larger margin never brings a foot nearer to its top.
+14. At a given noise, huge samples don't hide or change the peaks of a stretch whose windows can't
+    reach them, except on a true polynomial.
 
 ## Other rules
 - The value and every requested derivative have a say in the window, so asking for a derivative can
@@ -59,9 +61,10 @@
   refuses the call too, its reason is the one that's given.
 - A band's allowance for rounding is twice those of its window's interval and its sample's together.
   So a huge sample doesn't hide a small peak elsewhere.
-- A position takes the band of the one before it, or of an earlier one in its window, if they differ
-  only by rounding. So they tie, and the earliest is the top or the valley. Between positions that
-  are further apart, the last bits may decide.
+- A position shares a band with the one before it, or with an earlier one in its window and its
+  stretch, if they differ only by rounding. That band has the smallest of their allowances. So they
+  tie, and the earliest is the top or the valley. Between positions that are further apart, the last
+  bits may decide.
 - Only bands allow for rounding. Feet and crossings compare the smoothed values as they're reported.
 - A band whose reach overflows isn't refused. Nothing is clearly above or below it.
 - A flank may include another peak's foot. One that stops there isn't cut, even if it would

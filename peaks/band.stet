@@ -15,30 +15,35 @@ pub fn around_each(points: [Point?], roundings: [F64], significance: F64) -> Lis
   claim result.size == points.size
   claim every position, band in result { (band is none) == (points[position] is none) }
 
-  var levels = List<Level?>()
+  // Positions that tie share a level, or their last bits would choose between them.
+  var levels = List<Level>(), indexes = List<Size?>()
+  var stretch_indexes = List<Size>()  // A tie never crosses a missing position.
   for position, entry in points {
-    levels.push(entry.map(point => {
-      spread = significance * point.standard_error
-      own = Level { value: point.value, spread, rounding: roundings[position] }
+    invariant indexes.size == position
+    invariant every i, index in indexes { (index is none) == (points[i] is none) }
 
-      // Positions that tie get the same band, or their last bits would choose between them.
-      nearby = levels[max(min(point.window.start, position - 1), 0)..]
-      own.first_tie(nearby) else own
-    }))
+    point = entry else {
+      indexes.push(none)
+      stretch_indexes.clear()
+      continue
+    }
+
+    spread = significance * point.standard_error
+    own = Level { value: point.value, spread, rounding: roundings[position] }
+    nearby = stretch_indexes.last_items(max(position - point.window.start, 1))
+    index = nearby.first_where(other => own.ties_with(levels[other])) else levels.size
+    if index == levels.size { levels.push(own) }
+
+    // A level keeps its smallest allowance, so that a huge one doesn't spread along the series.
+    levels[index].rounding = min(levels[index].rounding, own.rounding)
+    indexes.push(index)
+    stretch_indexes.push(index)
   }
 
-  levels.map(entry => entry.map(level => level.band()))
+  indexes.map(entry => entry.map(index => levels[index].band()))
 }
 
-fn Level.first_tie(self, others: [Level?]) -> Level? {
-  for entry in others {
-    if entry is some(other) and @ties_with(other) { return other }
-  }
-
-  none
-}
-
-// The smaller allowance decides, so that a huge one doesn't spread along the series.
+// The smaller allowance decides, or a huge one would tie with anything.
 fn Level.ties_with(self, other: Level) -> Bool {
   @value.is_near(other.value, min(@rounding, other.rounding))
     and @spread.is_near(other.spread, 4.0 * F64.epsilon() * @spread)
