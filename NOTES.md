@@ -61,10 +61,10 @@
   refuses the call too, its reason is the one that's given.
 - A band's allowance for rounding is twice those of its window's interval and its sample's together.
   So a huge sample doesn't hide a small peak elsewhere.
-- A position shares a band with the one before it, or with an earlier one in its window and its
-  stretch, if they differ only by rounding. That band has the smallest of their allowances. So they
-  tie, and the earliest is the top or the valley. Between positions that are further apart, the last
-  bits may decide.
+- A position shares a band with an earlier one of its stretch if they differ only by rounding, and
+  that one is in its window or no further back than the last sample. The band has the smallest of
+  their allowances. So they tie, and the earliest is the top or the valley. Between positions that
+  are further apart, the last bits may decide.
 - Only bands allow for rounding. Feet and crossings compare the smoothed values as they're reported.
 - A band whose reach overflows isn't refused. Nothing is clearly above or below it.
 - A flank may include another peak's foot. One that stops there isn't cut, even if it would

@@ -182,7 +182,7 @@ pub fn find_peaks(
   // Each top is clearly above a valley on each side, which its foot passes by at most the margin.
   // Filled values alone never make a peak: the valleys have samples, and a sample at the top or
   // beside its gap is clearly above them too.
-  spec bands = smoothing.bands(significance)
+  spec bands = smoothing.bands(samples, significance)
   claim if succeeds {
     every peak in result {
       any before in 0..=peak.left_foot + margin {
@@ -291,7 +291,7 @@ pub proof fn margin_only_moves_feet(
 
 // Returns each peak's top, and its feet before a margin moves them.
 fn Smoothed.extents(self, profile: Profile, significance: F64) -> List<Extent> {
-  spec bands = @bands(significance)
+  spec bands = @bands(profile.samples, significance)
   claim every before in 0..bands.size {
     every middle in 0..bands.size {
       every after in 0..bands.size {
@@ -302,11 +302,11 @@ fn Smoothed.extents(self, profile: Profile, significance: F64) -> List<Extent> {
     }
   }
 
-  feet.of_each(profile, search.summits(@bands(significance), profile.samples))
+  feet.of_each(profile, search.summits(@bands(profile.samples, significance), profile.samples))
 }
 
-fn Smoothed.bands(self, significance: F64) -> List<Band?> {
-  band.around_each(@points, @roundings, significance)
+fn Smoothed.bands(self, samples: [F64?], significance: F64) -> List<Band?> {
+  band.around_each(samples, @points, @roundings, significance)
 }
 
 // Estimates the standard deviation of the noise, which is taken to be independent from sample to

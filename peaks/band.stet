@@ -11,13 +11,19 @@ pub fn Band.is_clearly_above(self, other: Band) -> Bool { @low > other.high }
 type Level { value: F64, spread: F64, rounding: F64 }
 
 // Returns a band for each point, given how far off rounding may have left its value.
-pub fn around_each(points: [Point?], roundings: [F64], significance: F64) -> List<Band?> {
+pub fn around_each(
+  samples: [F64?],
+  points: [Point?],
+  roundings: [F64],
+  significance: F64,
+) -> List<Band?> {
   claim result.size == points.size
   claim every position, band in result { (band is none) == (points[position] is none) }
 
   // Positions that tie share a level, or their last bits would choose between them.
   var levels = List<Level>(), indexes = List<Size?>()
   var stretch_indexes = List<Size>()  // A tie never crosses a missing position.
+  var last_sample = 0
   for position, entry in points {
     invariant indexes.size == position
     invariant every i, index in indexes { (index is none) == (points[i] is none) }
@@ -30,7 +36,9 @@ pub fn around_each(points: [Point?], roundings: [F64], significance: F64) -> Lis
 
     spread = significance * point.standard_error
     own = Level { value: point.value, spread, rounding: roundings[position] }
-    nearby = stretch_indexes.last_items(max(position - point.window.start, 1))
+
+    // The search passes over gaps, so the sample before this one is its neighbor there.
+    nearby = stretch_indexes.last_items(position - min(point.window.start, last_sample))
     index = nearby.first_where(other => own.ties_with(levels[other])) else levels.size
     if index == levels.size { levels.push(own) }
 
@@ -38,6 +46,7 @@ pub fn around_each(points: [Point?], roundings: [F64], significance: F64) -> Lis
     levels[index].rounding = min(levels[index].rounding, own.rounding)
     indexes.push(index)
     stretch_indexes.push(index)
+    if samples[position] is not none { last_sample = position }
   }
 
   indexes.map(entry => entry.map(index => levels[index].band()))
