@@ -107,3 +107,9 @@ test "nor the size of a peak that's far along their own stretch" (setting: Setti
     expect found.height.is_near(wanted.height, 1e-9) and found.area.is_near(wanted.area, 1e-9)
   }
 }
+
+test "a lone huge sample beyond a long gap doesn't hide a peak" {
+  samples = zeros(500) + [100.0] + zeros(498) + List<F64?>.filled(200, none) + [1e20]
+  [found] = find_peaks(samples, Options { degree: 8, noise: 1.0 }) else panic("there's one")
+  expect found.top == 500 and found.area.is_near(100.0, 1e-9)
+}
