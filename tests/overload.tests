@@ -113,3 +113,25 @@ test "a lone huge sample beyond a long gap doesn't hide a peak" {
   [found] = find_peaks(samples, Options { degree: 8, noise: 1.0 }) else panic("there's one")
   expect found.top == 500 and found.area.is_near(100.0, 1e-9)
 }
+
+type Length = Int where 0 <= it <= 64
+type HighDegree = Int where 4 <= it <= 12
+
+// The gaps are no longer than the stretch, so no polynomial of these degrees comes near the series.
+test "nor does it, or a few, at any degree and wherever they fall" (
+  extra: Length,
+  count: Choice,
+  beyond: Length,
+  degree: HighDegree,
+  is_reversed: Bool,
+) {
+  far = zeros(100) + [100.0] + zeros(100 + extra)
+  gap = List<F64?>.filled(200, none)
+  answers = [0.0, 1e20].map(code => {
+    var samples = far + gap + List<F64?>.filled(1 + count, code) + gap + zeros(beyond)
+    if is_reversed { samples.reverse() }
+    find_peaks(samples, Options { degree, max_window: 19, noise: 1.0 })
+  })
+
+  expect answers[0].size == 1 and answers[1] == answers[0]
+}
