@@ -1,10 +1,12 @@
 # Notes
 
 ## Open questions
-- **Should a margin stop at a missing position, and at the next peak?** The ticket that added it
-  stops a foot only at the series' ends. But a foot that passed a missing position or another peak's
-  foot would break rule 10, so it stops at those too. The price is that a tail is still cut off
-  where the next peak is close, even a tiny one.
+- **May smoothing change where it has to, for rule 14?** The ticket that added that rule also says
+  that smoothing stays as it is. But a lone huge sample beyond a long gap could get a series taken
+  for a polynomial, which flattened its peaks. The rule wins, on just those series.
+- **Should three or more overlapping peaks share their valleys too?** A middle peak's far side is
+  another high valley, so the rule for neighbors doesn't join them. In noise, three that overlap
+  heavily have a negative total area in about one draw of 25, and aren't cut.
 
 ## Rules that must always hold
 1. The exact smoothing weights sum to one, and the exact weights of a derivative sum to zero.
@@ -65,7 +67,9 @@
   that one is in its window or no further back than the last sample. The band has the smallest of
   their allowances. So they tie, and the earliest is the top or the valley. Between positions that
   are further apart, the last bits may decide.
-- Only bands allow for rounding. Feet and crossings compare the smoothed values as they're reported.
+- Only bands allow for rounding. Feet, flanks and crossings compare the smoothed values as they're
+  reported.
+- A stretch's valleys are those beside its confirmed tops, and always have samples.
 - A band whose reach overflows isn't refused. Nothing is clearly above or below it.
 - A flank may include another peak's foot. One that stops there isn't cut, even if it would
   otherwise have passed the stretch's end, or met a value above its top.

@@ -146,13 +146,23 @@ end, and two feet that would pass each other meet halfway, which joins their pea
 - **Standard errors leave out smoothing's bias.** Smoothing dips a little beside a tall peak, which
   can confirm a tiny false one. That happened beside one in twenty peaks of height 100 with a
   standard deviation of two samples, in noise of 1.
+- **A dip, a dropout or a step can make a large false peak,** or spoil a nearby area.
+- **A spike on a broad peak can take its place.** The feet, area and width are then the spike's.
+- **A peak beside one that's cut off still reads low.** One of area 150 reads as 111 when the series
+  ends on the top of a tall neighbor, and is marked as cut.
+- **Three or more peaks that overlap heavily may not all be grouped.** In noise, their areas can
+  then be far too low, or negative.
+- **A gap in a tail spoils the area,** and more so with a margin.
+- **Counts can split a tall peak,** since their noise grows with the signal. Resampled noise makes
+  false ones, since it isn't independent.
 - **Small peaks read low and wide,** since smoothing can't tell their tops from noise. Their areas
   come from the readings, so they suffer less.
 - **Baselines are taken as straight,** under a whole group. A curved one goes into the height and
   the area.
 - **With zero noise, every bump is a peak,** unless it's as small as rounding. That includes a
   series of fewer than twenty samples with no `noise` given.
-- **Speed.** Finding the peaks adds about 0.2 s to smoothing a million samples, at any margin.
+- **Speed.** With the default windows, finding the peaks adds about 0.2 s to smoothing a million
+  samples, at any margin. With both windows at 1,001, it adds about 1 s.
 
 ## What's proved
 These hold for every call that doesn't panic. The claims are in peaksmooth.stet.
@@ -177,9 +187,10 @@ and bands, and every measure of a peak. It's also only tested that ordinary numb
   estimate. That's none exactly when fewer than twenty samples are present.
 - **Missing positions.** There's an entry for every position, and it's missing exactly when the
   rules above for the neighborhood and for gaps say so.
-- **Peaks.** Each top is clearly above an earlier and a later position of its stretch. And wherever
-  any position is clearly above two such positions, a top lies between those two. Exactly where the
-  tops are, and where the feet are before a margin moves them, is only tested.
+- **Peaks.** Each top is clearly above an earlier and a later sample of its stretch. So is a sample
+  that's at the top or beside its gap, so filled values alone never make a peak. And wherever any
+  sample is clearly above two such samples, a top lies between those two. Exactly where the tops
+  are, and where the feet are before a margin moves them, is only tested.
 - **No area counts twice.** Each top is strictly between its feet, with no missing position between
   them. The peaks are in order, and share at most a foot, at any margin. Every measure is finite.
 - **Margins.** Unless the call is refused, a margin doesn't change the number of peaks, or their
@@ -205,8 +216,13 @@ A failure of one of these would be a bug in the package, and would panic.
 - The peaks' tops, feet and measures, against a plain model, on noisy peaks with gaps and on every
   series of seven positions with four levels. That noise alone seldom makes a peak, that rounding
   makes none, and that the mean areas of three peaks in noise are within 3%.
-- The measures with a margin, against that model, and that a margin brings a tailing peak's mean
-  area within 1%.
+- That a peak keeps about its true area on a slope or a decay, beyond a step, and as one of an
+  overlapping pair, and a positive one beside a peak that's cut off.
+- That samples which only rise or only fall have no peak at zero noise, whichever are absent.
+- That at a given noise, huge samples don't hide or change the peaks of a stretch whose windows
+  can't reach them, except on a true polynomial.
+- The measures with a margin, against the plain model, and that a margin brings a tailing peak's
+  mean area within 1%.
 - How far each interval reaches, on both sides of its limit, for every order at degrees 1 to 5, 8
   and 12. And that most windows reach the largest size over pure noise, with both derivatives.
 - That `values()`, `standard_errors()`, `derivative(order)` and `windows()` match `points`.

@@ -1,4 +1,6 @@
 # Reviews
+The two reviews below describe the package as it was. Their bug has since been fixed, and the owner
+has settled all their questions. README.md has the rules and limits that came of those.
 
 ## 2027-01-08, at a2de56b
 **One bug found.** It's rare, since it takes huge samples and an exactly level baseline. This review
