@@ -1,5 +1,5 @@
 // Finds the peaks in a million samples: one in every thousand, and then one at every other sample.
-// Then gives many peaks the largest margin.
+// Then gives many peaks the largest margin, and looks for one that's far from an overload.
 import math
 import peaksmooth { Options }
 import random
@@ -58,8 +58,18 @@ fn check_largest_margin() {
   if not peaks.all(peak => peak.area.is_near(1.0, 1e-9)) { panic("no area counts twice") }
 }
 
+fn check_overload() {
+  var samples = List<F64?>.filled(size, 0.0)
+  for position in 10..=11 { samples[position] = 9.9e37 }
+  for position in 13..=17 { samples[position] = none }
+  samples[999_000] = 100.0
+  [_, far] = peaksmooth.find_peaks(samples) else panic("there are two peaks")
+  if far.top != 999_000 or far.area != 100.0 { panic("the far one is whole") }
+}
+
 fn main() {
   check_noisy_peaks()
   check_comb()
   check_largest_margin()
+  check_overload()
 }
