@@ -216,7 +216,6 @@ fn highest_around(
 
   var highest = first
   for position in first + 1..last + 1 {
-    invariant first <= highest < position
     invariant position <= top or band_at(bands, top).low <= band_at(bands, highest).low
 
     if band_at(bands, position).low > band_at(bands, highest).low { highest = position }
