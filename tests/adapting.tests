@@ -1,11 +1,6 @@
-import peaksmooth { Options, Point, Smoothed, Window, smooth }
-import ./signals { peak, sampled, with_gaps, with_noise }
-
-fn at(series: [F64?], position: Size) -> F64 { series[position] else panic("it isn't missing") }
-
-fn window_sizes(smoothed: Smoothed) -> List<Size> {
-  smoothed.windows().filter_map(window => window.map(used => used.size()))
-}
+import peaksmooth { Options, Point, Window, smooth }
+import ./checks { at, window_sizes }
+import ./signals { absent, peak, sampled, with_gaps, with_noise, zeros }
 
 fn rms_error(found: [F64?], wanted: [F64?]) -> F64 {
   var total = 0.0
@@ -49,12 +44,12 @@ test "a steep edge keeps its slope" {
 }
 
 test "asking for derivatives doesn't spoil a quiet stretch" {
-  zeros = sampled(20_000, _ => 0.0)
-  smoothed = smooth(with_noise(zeros, 1.0), Options { derivatives: [1, 2], noise: 1.0 })
+  truth = zeros(20_000)
+  smoothed = smooth(with_noise(truth, 1.0), Options { derivatives: [1, 2], noise: 1.0 })
   expect window_sizes(smoothed).count(size => size == 101) >= 17_000
-  expect rms_error(smoothed.values(), zeros) < 0.25
-  expect rms_error(smoothed.derivative(1), zeros) < 0.07
-  expect rms_error(smoothed.derivative(2), zeros) < 0.35
+  expect rms_error(smoothed.values(), truth) < 0.25
+  expect rms_error(smoothed.derivative(1), truth) < 0.07
+  expect rms_error(smoothed.derivative(2), truth) < 0.35
 }
 
 test "with no noise, a spike is untouched" {
@@ -194,7 +189,7 @@ test "with no noise given, no sample of a short series is moved, whatever its sh
   orders: List<Degree>,
   threshold: u8,
 ) {
-  samples = readings.flat_map(((gap, n)) => List<F64?>.filled(gap, none) + [some(F64(n))])
+  samples = readings.flat_map(((gap, n)) => absent(gap) + [some(F64(n))])
   derivatives: List<Size> = orders.first_items(3).map(order => order % (degree + 1))
   values = smooth(samples, Options { degree, derivatives, threshold: F64(threshold) }).values()
   for position, value in values {
@@ -212,7 +207,7 @@ test "the samples' unit doesn't change the windows" {
 }
 
 test "the noise that was used is reported" {
-  samples = with_noise(sampled(2000, _ => 0.0), 2.0)
+  samples = with_noise(zeros(2000), 2.0)
   expect smooth(samples).noise is some(noise) and noise.is_near(2.0, 0.2)
   expect smooth(samples, Options { noise: 0.5 }).noise == 0.5
   expect smooth([1.0, 5.0, 2.0]).noise is none

@@ -1,10 +1,7 @@
 // Which peaks are found.
 import peaksmooth { Options, Problem, find_peaks }
-import ./signals { peak, sampled, unsmoothed, with_noise }
-
-fn tops(samples: [F64?], options: Options = Options {}, significance: F64 = 5.0) -> List<Size> {
-  find_peaks(samples, options, significance).map(found => found.top)
-}
+import ./checks { tops }
+import ./signals { peak, sampled, unsmoothed, with_noise, zeros }
 
 test "bands that touch make no peak" {
   expect find_peaks([0.0, 10.0, 0.0], unsmoothed).is_empty()
@@ -32,7 +29,7 @@ test "a level, a step, a dip and a line have no peaks" {
 }
 
 test "noise alone has at most one peak in 100,000 samples" {
-  expect tops(with_noise(sampled(100_000, _ => 0.0), 1.0, each(1, 2, 3))).size <= 1
+  expect tops(with_noise(zeros(100_000), 1.0, each(1, 2, 3))).size <= 1
 }
 
 test "with zero noise, a small bump is a peak, even in a series with a huge one" {

@@ -1,26 +1,18 @@
 import math
 import peaksmooth { Options, Problem, Window, estimate_noise, exact_weights, smooth }
-import ./signals { repeated, sampled, with_gaps, with_noise }
-
-fn fixed(size: Size) -> Options { Options { min_window: size, max_window: size } }
-
-fn expect_near(found: [F64?], wanted: [F64?], tolerance: F64) {
-  expect found.size == wanted.size
-  for position, item in found {
-    expect item is some(x) and wanted[position] is some(y) and x.is_near(y, tolerance)
-  }
-}
+import ./checks { expect_all_near }
+import ./signals { fixed, repeated, sampled, with_gaps, with_noise, zeros }
 
 test "one size of window is the classic filter, ends included" {
   smoothed = smooth([2.0, 2.0, 5.0, 2.0, 1.0, 0.0, 1.0, 4.0, 9.0], fixed(5))
-  expect_near(smoothed.values(), [1.66, 3.17, 3.54, 2.86, 0.66, 0.17, 1.0, 4.0, 9.0], 0.005)
+  expect_all_near(smoothed.values(), [1.66, 3.17, 3.54, 2.86, 0.66, 0.17, 1.0, 4.0, 9.0], 0.005)
   expect smoothed.windows().map(window => window?.start) == [0, 0, 0, 1, 2, 3, 4, 4, 4]
 }
 
 test "a standard error is the noise times the root of the sum of the squared weights" {
   spike: List<F64?> = [0.0, 0.0, 35.0, 0.0, 0.0]
   errors = smooth(spike, Options { ..fixed(5), noise: 2.0 }).standard_errors()
-  expect_near(errors, [1.88225, 1.21890, 1.39386, 1.21890, 1.88225], 5e-6)
+  expect_all_near(errors, [1.88225, 1.21890, 1.39386, 1.21890, 1.88225], 5e-6)
   expect smooth(spike, fixed(5)).standard_errors() == [0.0, 0.0, 0.0, 0.0, 0.0]
   expect smooth(spike, Options { noise: 2.0 }).standard_errors()[2] == 2.0
 }
@@ -41,7 +33,7 @@ test "a standard error that overflows is refused" {
 
 test "at degrees beyond the model's, a point is the exact weights applied to its window" {
   degree = each(5, 8, 12)
-  samples = with_gaps(with_noise(sampled(40, _ => 0.0), 1.0), 0.05)
+  samples = with_gaps(with_noise(zeros(40), 1.0), 0.05)
   points = smooth(samples, Options { degree, derivatives: [1, degree], max_window: 25 }).points
   for position, point in points {
     found = point else panic("the gaps are short")
@@ -63,10 +55,10 @@ test "a cubic keeps its values and derivatives, at the ends and across gaps" {
   complete = copy samples
   for position in [1, 20, 21, 22, 58] { samples[position] = none }
   smoothed = smooth(samples, Options { degree: 3, derivatives: [3, 1, 2], spacing, max_window: 21 })
-  expect_near(smoothed.values(), complete, 1e-8)
-  expect_near(smoothed.derivative(1), sampled(60, i => 3.0 * (i * spacing).powi(2) - 4.0), 1e-8)
-  expect_near(smoothed.derivative(2), sampled(60, i => 6.0 * i * spacing), 1e-8)
-  expect_near(smoothed.derivative(3), sampled(60, _ => 6.0), 1e-8)
+  expect_all_near(smoothed.values(), complete, 1e-8)
+  expect_all_near(smoothed.derivative(1), sampled(60, i => 3.0 * (i * spacing).powi(2) - 4.0), 1e-8)
+  expect_all_near(smoothed.derivative(2), sampled(60, i => 6.0 * i * spacing), 1e-8)
+  expect_all_near(smoothed.derivative(3), sampled(60, _ => 6.0), 1e-8)
 }
 
 test "a constant comes back bit for bit, with no slope" {

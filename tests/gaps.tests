@@ -1,6 +1,6 @@
 // A filled gap may hold a peak's top, but it mustn't make a peak.
 import peaksmooth { Options, find_peaks }
-import ./measuring { only_peak }
+import ./checks { only_peak }
 import ./signals { peak, sampled, with_gap, zeros }
 
 test "a gap beside a step makes no peak" {
@@ -34,8 +34,7 @@ test "samples that only rise or only fall have no peak, whichever are absent" (
 // The samples on each side of the gap have to tie, even if neither's window holds the other.
 test "a level top is at its first position, whichever later sample is absent" {
   (low, high) = each((0.1, 0.7), (-7.0, 23.0), (990.0, 1000.0))
-  absent = each(22..39)
-  samples =
-    with_gap(sampled(60, i => if 20.0 <= i < 40.0 { high } else { low }), absent, absent + 1)
+  lost = each(22..39)
+  samples = with_gap(sampled(60, i => if 20.0 <= i < 40.0 { high } else { low }), lost, lost + 1)
   expect only_peak(samples, Options { degree: each(0..=3), max_window: each(5, 19) }).top == 20
 }

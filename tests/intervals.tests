@@ -36,8 +36,8 @@ test "the value's interval reaches 2 standard errors, with or without derivative
 // The weights of a centered window, among 17 samples.
 fn weights_of(size: Size, degree: Size, order: Size) -> List<F64> {
   exact = exact_weights(List.filled_by(size, index => index - size / 2), degree, order)
-  zeros = List.filled((17 - size) / 2, 0.0)
-  zeros + exact.numerators.filter_map(n => n.divide_to_float(exact.denominator)) + zeros
+  padding = List.filled((17 - size) / 2, 0.0)
+  padding + exact.numerators.filter_map(n => n.divide_to_float(exact.denominator)) + padding
 }
 
 fn gain(weights: [F64]) -> F64 { math.dot(weights, weights).sqrt() }

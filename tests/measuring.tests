@@ -1,11 +1,8 @@
 // The measures of the peaks that are found.
 import math
-import peaksmooth { Options, Peak, find_peaks }
-import ./signals { peak, sampled, unsmoothed, with_noise }
-
-fn feet(samples: [F64?], options: Options = Options {}) -> List<(Size, Size)> {
-  find_peaks(samples, options).map(found => (found.left_foot, found.right_foot))
-}
+import peaksmooth { Options, find_peaks }
+import ./checks { expect_peak, expect_width, feet, only_peak }
+import ./signals { on_a_slope, pair, peak, sampled, unsmoothed, with_noise }
 
 test "a foot is three times as far as the first value that's halfway down, or at the valley" {
   ramp: List<F64?> = [0.0, 1.0, 2.0, 3.0, 4.0, 5.0, 6.0, 7.0]
@@ -26,50 +23,23 @@ test "a level valley is at its first position, whatever the windows over it" {
   expect feet(samples, Options { degree: each(0..=4) }) == [(17, 21)]
 }
 
-// Expects a peak's left foot, top and right foot, and then its baseline, height and area.
-pub fn expect_peak(found: Peak, positions: (Size, Size, Size), measures: [F64; 3], is_cut: Bool) {
-  expect (found.left_foot, found.top, found.right_foot) == positions
-  for index, measure in [found.baseline, found.height, found.area] {
-    expect measure.is_near(measures[index], 5e-6)
-  }
-
-  expect found.is_cut == is_cut
-}
-
-pub fn expect_width(found: Peak, width: F64, center: F64) {
-  expect found.width is some(x) and x.is_near(width, 5e-6)
-  expect found.center is some(x) and x.is_near(center, 5e-6)
-}
-
-pub fn only_peak(samples: [F64?], options: Options = Options {}) -> Peak {
-  peaks = find_peaks(samples, options)
-  expect peaks.size == 1
-  peaks[0]
-}
-
-pub const on_a_slope: List<F64?> = [
-  0.0, 1.0, 2.0, 3.0, 4.0, 5.0, 6.0, 11.0, 28.0, 17.0, 10.0, 11.0, 12.0,
-]
-
 test "a peak on a slope is measured above that slope" {
   size = each(13, 12)
   found = only_peak(on_a_slope[..size])
-  expect_peak(found, (5, 8, 10), [8.0, 20.0, 32.0], size == 12)
+  expect_peak(found, (5, 8, 10), baseline: 8.0, height: 20.0, area: 32.0, is_cut: size == 12)
   expect_width(found, 1.45833, 8.10417)
 }
 
 test "the spacing scales the measures along the series, and no position" {
   found = only_peak(on_a_slope, Options { spacing: -0.5 })
-  expect_peak(found, (5, 8, 10), [8.0, 20.0, 16.0], false)
+  expect_peak(found, (5, 8, 10), baseline: 8.0, height: 20.0, area: 16.0)
   expect_width(found, 0.72917, -4.05208)
 }
 
-pub const pair: List<F64?> = [3.0, 2.0, 1.0, 0.0, 10.0, 40.0, 16.0, 24.0, 10.0, 0.0, 1.0, 2.0, 3.0]
-
 test "peaks that share a foot share a baseline" {
   [first, second] = find_peaks(pair) else panic("there are two")
-  expect_peak(first, (3, 5, 6), [1.0, 39.0, 55.0], false)
-  expect_peak(second, (6, 7, 9), [1.0, 23.0, 39.0], false)
+  expect_peak(first, (3, 5, 6), baseline: 1.0, height: 39.0, area: 55.0)
+  expect_peak(second, (6, 7, 9), baseline: 1.0, height: 23.0, area: 39.0)
   expect_width(first, 1.4625, 5.08125)
   expect second.width is none and second.center is none
 }
@@ -81,7 +51,7 @@ test "a whole group is cut if either flank is" {
 
 test "a dip that isn't clear stays in one peak's area" {
   found = only_peak([0.0, 30.0, 21.0, 29.0, 0.0], unsmoothed)
-  expect_peak(found, (0, 1, 4), [0.0, 30.0, 80.0], true)
+  expect_peak(found, (0, 1, 4), baseline: 0.0, height: 30.0, area: 80.0, is_cut: true)
   expect_width(found, 2.98276, 1.99138)
 
   split = find_peaks([0.0, 30.0, 18.0, 29.0, 0.0], unsmoothed)
@@ -90,15 +60,15 @@ test "a dip that isn't clear stays in one peak's area" {
 
 test "a filled gap is read by its smoothed value" {
   found = only_peak([0.0, 7.0, 12.0, 15.0, none, 15.0, 12.0, 7.0, 0.0])
-  expect_peak(found, (0, 4, 8), [0.0, 16.0, 84.0], true)
+  expect_peak(found, (0, 4, 8), baseline: 0.0, height: 16.0, area: 84.0, is_cut: true)
   expect_width(found, 5.6, 4.0)
 }
 
 test "a flank stops at a missing position" {
   samples: List<F64?> = [0.0, 2.0, 10.0, 4.0, none, none, none, none, 3.0, 8.0, 1.0, 0.0]
   [first, second] = find_peaks(samples) else panic("there are two")
-  expect_peak(first, (0, 2, 3), [2.66667, 7.33333, 8.0], true)
-  expect_peak(second, (8, 9, 11), [2.0, 6.0, 6.0], true)
+  expect_peak(first, (0, 2, 3), baseline: 2.66667, height: 7.33333, area: 8.0, is_cut: true)
+  expect_peak(second, (8, 9, 11), baseline: 2.0, height: 6.0, area: 6.0, is_cut: true)
 }
 
 // The first peak's right flank would reach 14, past the end, but the second's foot is at 9.
@@ -106,8 +76,11 @@ test "a flank stops at another peak's foot, and that doesn't cut it" {
   broad: List<F64?> = [1.0, 0.0, 40.0, 39.0, 38.0, 37.0, 36.0, 35.0, 0.0]
   samples = broad + [1.0, 2.0, 3.0, 50.0, 0.0]
   expect feet(samples, unsmoothed) == [(1, 8), (9, 13)]
-  expect_peak(find_peaks(samples, unsmoothed)[0], (1, 2, 8), [0.5, 39.5, 221.5], false)
-  expect_peak(find_peaks(samples.reversed(), unsmoothed)[1], (5, 11, 12), [0.5, 39.5, 221.5], false)
+  found = find_peaks(samples, unsmoothed)[0]
+  expect_peak(found, (1, 2, 8), baseline: 0.5, height: 39.5, area: 221.5)
+
+  mirrored = find_peaks(samples.reversed(), unsmoothed)[1]
+  expect_peak(mirrored, (5, 11, 12), baseline: 0.5, height: 39.5, area: 221.5)
 }
 
 test "a foot at exactly half the height is a crossing" {
@@ -126,15 +99,15 @@ test "a baseline of whole numbers is exact" {
 test "a flank doesn't climb a wall" {
   wall = each(40.0, 100.0)
   found = only_peak([wall, 0.0, 20.0, 0.0, wall], unsmoothed)
-  expect_peak(found, (1, 2, 3), [0.0, 20.0, 20.0], true)
+  expect_peak(found, (1, 2, 3), baseline: 0.0, height: 20.0, area: 20.0, is_cut: true)
 }
 
 // The margin puts its feet on the walls.
 test "a peak that isn't above its baseline has no width, and its area is negative" {
   wall = each(20.0, 50.0)
-  peaks = find_peaks([wall, 0.0, 20.0, 0.0, wall], unsmoothed, margin: 1)
-  [found] = peaks else panic("there's one")
-  expect_peak(found, (0, 2, 4), [wall, 20.0 - wall, 20.0 - 3.0 * wall], true)
+  found = only_peak([wall, 0.0, 20.0, 0.0, wall], unsmoothed, margin: 1)
+  (height, area) = (20.0 - wall, 20.0 - 3.0 * wall)
+  expect_peak(found, (0, 2, 4), baseline: wall, height: height, area: area, is_cut: true)
   expect found.width is none and found.center is none
 }
 

@@ -1,6 +1,7 @@
 // Compares the package with a slow, plain version in floats, which calls none of its code.
 import peaksmooth { Options, Smoothed, estimate_noise, smooth }
-import ./signals { peak, repeated, sampled, with_gaps, with_noise }
+import ./checks { at, expect_near, window_sizes }
+import ./signals { peak, repeated, sampled, with_gaps, with_noise, zeros }
 
 // With no noise, two windows whose exact answers are equal would disagree in the model's last bits.
 const rounding_allowance = 1e-10
@@ -30,20 +31,20 @@ fn sizes_of(rules: Rules) -> List<Size> {
 }
 
 // Measures how far each sample is from the parabola through the three before it.
-fn noise_of(samples: [F64?]) -> F64? {
+fn model_noise(samples: [F64?]) -> F64? {
   present = present_in(samples, 0, samples.size)
   if present.size < 20 { return none }
 
   var misses = List<F64>()
   for last in 3..present.size {
-    var miss = sample_at(samples, present[last]), variance = 1.0
+    var miss = at(samples, present[last]), variance = 1.0
     for p in present[last - 3..last] {
       var weight = 1.0
       for q in present[last - 3..last] {
         if q != p { weight *= F64(present[last] - q) / F64(p - q) }
       }
 
-      miss -= weight * sample_at(samples, p)
+      miss -= weight * at(samples, p)
       variance += weight * weight
     }
 
@@ -53,8 +54,6 @@ fn noise_of(samples: [F64?]) -> F64? {
   misses.sort()
   1.482602218505602 * (misses[misses.size / 2] + misses[(misses.size - 1) / 2]) / 2.0
 }
-
-fn sample_at(samples: [F64?], position: Int) -> F64 { samples[position] else panic("it's present") }
 
 // Slides the window inward one step at a time, and then trims what still sticks out.
 fn window_of(position: Int, size: Int, series_size: Int) -> (Int, Int) {
@@ -132,7 +131,7 @@ fn model(samples: [F64?], position: Int, rules: Rules, noise: F64) -> Answer? {
       var estimate = 0.0, variance = 0.0
       for j, p in present {
         weight = weights[order][j] * [1.0, 1.0, 2.0, 6.0, 24.0][order]
-        estimate += weight * sample_at(samples, p)
+        estimate += weight * at(samples, p)
         variance += (weight * noise).powi(2)
       }
 
@@ -145,7 +144,7 @@ fn model(samples: [F64?], position: Int, rules: Rules, noise: F64) -> Answer? {
 
     if answer is none and lows[0] > highs[0] {
       for index, order in orders {
-        if order == 0 { estimates[index] = sample_at(samples, position) }
+        if order == 0 { estimates[index] = at(samples, position) }
       }
 
       return Answer { start: position, end: position + 1, estimates, standard_error: noise }
@@ -164,8 +163,8 @@ fn model(samples: [F64?], position: Int, rules: Rules, noise: F64) -> Answer? {
 }
 
 fn expect_agreement(smoothed: Smoothed, samples: [F64?], rules: Rules) {
-  noise = rules.noise else noise_of(samples)
-  expect_same_noise(smoothed.noise, noise)
+  noise = rules.noise else model_noise(samples)
+  expect_near(smoothed.noise, noise, 1e-9)
   expect smoothed.points.size == samples.size
   (values, windows) = (smoothed.values(), smoothed.windows())
   standard_errors = smoothed.standard_errors()
@@ -187,11 +186,6 @@ fn expect_agreement(smoothed: Smoothed, samples: [F64?], rules: Rules) {
       for index, estimate in estimates { expect estimate.is_near(answer.estimates[index], 1e-6) }
     }
   }
-}
-
-fn expect_same_noise(found: F64?, wanted: F64?) {
-  expect (found is none) == (wanted is none)
-  if found is some(x) and wanted is some(y) { expect x.is_near(y, 1e-9) }
 }
 
 fn compare(samples: [F64?], rules: Rules) {
@@ -248,7 +242,7 @@ test "the defaults give the model's answers, at every size of window" {
     samples = with_gaps(with_noise(signal, 0.5), gaps)
     smoothed = smooth(samples)
     expect_agreement(smoothed, samples, Rules {})
-    sizes.extend(smoothed.windows().filter_map(window => window.map(used => used.size())))
+    sizes.extend(window_sizes(smoothed))
 
     with_slope = smooth(samples, Options { derivatives: [1] })
     expect_agreement(with_slope, samples, Rules { derivatives: [1] })
@@ -301,7 +295,7 @@ test "windows that tie with no noise give the model's answers" {
 
 test "the noise estimate is the model's" (readings: List<i16?>) {
   samples = repeated(readings.map(reading => reading.map(n => F64(n))), each(1, 5))
-  expect_same_noise(estimate_noise(samples), noise_of(samples))
+  expect_near(estimate_noise(samples), model_noise(samples), 1e-9)
 }
 
 test "every pattern of gaps in nine samples gives the model's answers" {
@@ -309,7 +303,7 @@ test "every pattern of gaps in nine samples gives the model's answers" {
   defaults = Rules { degree, derivatives: [degree] }
   given = Rules { ..defaults, max_window: 7, threshold: 1.6, noise: 0.5, neighborhood: 5 }
   rules = each(given, defaults, Rules { ..defaults, noise: 1.0 })
-  complete = with_noise(sampled(9, _ => 0.0), 1.0)
+  complete = with_noise(zeros(9), 1.0)
   for pattern in 0..512 {
     samples = List.filled_by(9, i => if ((pattern >> i) & 1) == 1 { complete[i] } else { none })
     compare(samples, rules)

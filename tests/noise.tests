@@ -1,18 +1,15 @@
 import peaksmooth { estimate_noise }
+import ./checks { expect_near }
 import ./signals { peak, repeated, sampled, with_gaps, with_noise }
-
-fn noise_of(samples: [F64?]) -> F64 {
-  estimate_noise(samples) else panic("there are enough samples")
-}
 
 test "the noise is found under a steep curve, with or without gaps" {
   curve = sampled(10_000, x => 0.5 * x * x - 40.0 * x)
-  expect noise_of(with_gaps(with_noise(curve, 3.0), each(0.0, 0.1, 0.5))).is_near(3.0, 0.15)
+  expect_near(estimate_noise(with_gaps(with_noise(curve, 3.0), each(0.0, 0.1, 0.5))), 3.0, 0.15)
 }
 
 test "tall peaks and steps aren't counted as noise" {
   signal = sampled(10_000, x => 1e4 * (peak(x % 1000.0, 500.0, 2.0) + (x / 1000.0).floor()))
-  expect noise_of(with_noise(signal, 1.0)).is_near(1.0, 0.07)
+  expect_near(estimate_noise(with_noise(signal, 1.0)), 1.0, 0.07)
 }
 
 test "a flat series has no noise at all" {
@@ -23,7 +20,7 @@ test "an estimate takes twenty present samples" {
   var samples = sampled(20, x => x % 2.0)
 
   // Each third difference is 4, and its weights -1, 3, -3 and 1 have a length of the root of 20.
-  expect noise_of(samples).is_near(4.0 / F64(20).sqrt() / 0.67449, 1e-6)
+  expect_near(estimate_noise(samples), 4.0 / F64(20).sqrt() / 0.67449, 1e-6)
   expect estimate_noise(samples[..19]) is none
   samples[7] = none
   expect estimate_noise(samples) is none

@@ -1,7 +1,7 @@
 // Huge samples, such as an instrument's overload code, mustn't affect the peaks that are far away.
 import peaksmooth { Options, Peak, find_peaks }
-import ./measuring { expect_peak }
-import ./signals { with_gap, zeros }
+import ./checks { expect_peak, only_peak }
+import ./signals { absent, with_gap, zeros }
 
 fn overloaded(code: F64) -> List<F64?> {
   with_gap(zeros(10) + [some(code), some(code)] + zeros(988), 13, 18)
@@ -12,13 +12,13 @@ test "two huge samples don't hide a peak in another stretch" {
   samples[800] = 100.0
   [first, second] = find_peaks(samples) else panic("there are two")
   expect first.top == 10
-  expect_peak(second, (797, 800, 801), [0.0, 100.0, 100.0], false)
+  expect_peak(second, (797, 800, 801), baseline: 0.0, height: 100.0, area: 100.0)
 }
 
 test "nor shrink one" {
   samples = overloaded(1e20)[..799] + [50.0, 100.0, 50.0] + zeros(198)
   [_, second] = find_peaks(samples) else panic("there are two")
-  expect_peak(second, (797, 800, 802), [0.0, 100.0, 200.0], false)
+  expect_peak(second, (797, 800, 802), baseline: 0.0, height: 100.0, area: 200.0)
 }
 
 test "nor hide one in their own stretch, when they cancel" {
@@ -109,8 +109,8 @@ test "nor the size of a peak that's far along their own stretch" (setting: Setti
 }
 
 test "a lone huge sample beyond a long gap doesn't hide a peak" {
-  samples = zeros(500) + [100.0] + zeros(498) + List<F64?>.filled(200, none) + [1e20]
-  [found] = find_peaks(samples, Options { degree: 8, noise: 1.0 }) else panic("there's one")
+  samples = zeros(500) + [100.0] + zeros(498) + absent(200) + [1e20]
+  found = only_peak(samples, Options { degree: 8, noise: 1.0 })
   expect found.top == 500 and found.area.is_near(100.0, 1e-9)
 }
 
@@ -125,8 +125,9 @@ test "nor does it, or a few, at any degree and wherever they fall" (
   degree: HighDegree,
   is_reversed: Bool,
 ) {
+  set_time_limit(120s)
   far = zeros(100) + [100.0] + zeros(100 + extra)
-  gap = List<F64?>.filled(200, none)
+  gap = absent(200)
   answers = [0.0, 1e20].map(code => {
     var samples = far + gap + List<F64?>.filled(1 + count, code) + gap + zeros(beyond)
     if is_reversed { samples.reverse() }

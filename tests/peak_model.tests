@@ -2,6 +2,7 @@
 // reports.
 import peaksmooth { Options, Peak, find_peaks, smooth }
 import random
+import ./checks { expect_near }
 import ./signals { peak, repeated, sampled, unsmoothed, with_gaps, with_noise }
 
 const rounding_allowance = 1e-10
@@ -192,14 +193,9 @@ fn compare(samples: [F64?], options: Options, significance: F64, margin: Size = 
     if found.height <= 0.0 { expect found.width is none and found.center is none }
     count = if wanted[index].height.abs() <= tie { 3 } else { 5 }
     for which, measure in measures(found)[..count] {
-      expect_same(measure, measures(wanted[index])[which])
+      expect_near(measure, measures(wanted[index])[which], 1e-7)
     }
   }
-}
-
-fn expect_same(found: F64?, wanted: F64?) {
-  expect (found is none) == (wanted is none)
-  if found is some(x) and wanted is some(y) { expect x.is_near(y, 1e-7) }
 }
 
 type Choice = Int where 0 <= it <= 2

@@ -1,7 +1,7 @@
 // A polynomial with no noise gets the largest window, and allowing for its rounding costs no peak.
 import peaksmooth { Options, smooth }
 import random
-import ./signals { peak, sampled, with_gaps }
+import ./signals { absent, peak, sampled, with_gaps }
 
 fn expect_largest_windows(samples: [F64?], degree: Size = 2, noise: F64? = 0.0) {
   derivatives: List<Size> = List.filled_by(degree, index => index + 1)
@@ -84,7 +84,7 @@ test "a peak at the foot of a slow, huge growth is kept" {
 }
 
 test "a huge step across a long gap doesn't flatten a small peak" {
-  gap = List<F64?>.filled(10_000, none)
+  gap = absent(10_000)
   samples = sampled(300, x => peak(x, 150.0, 1.0)) + gap + sampled(300, _ => 1e30)
   values = smooth(samples, Options { degree: 12, max_window: 39, noise: 0.0 }).values()
   expect values[150] == 1.0

@@ -1,18 +1,8 @@
 // What lies around a peak mustn't ruin its area.
 import math
-import peaksmooth { Options, Peak, find_peaks }
-import ./measuring { expect_peak, expect_width, only_peak }
-import ./signals { peak, sampled, unsmoothed, with_gap, with_noise, zeros }
-
-const sharp = Options { ..unsmoothed, noise: 0.1 }
-const unit_noise = Options { noise: 1.0 }
-
-// Expects a peak's left foot, top and right foot, and its area to one decimal place.
-fn expect_area(found: Peak, positions: (Size, Size, Size), area: F64, is_cut: Bool) {
-  expect (found.left_foot, found.top, found.right_foot) == positions
-  expect found.area.is_near(area, 0.05)
-  expect found.is_cut == is_cut
-}
+import peaksmooth { Options, find_peaks }
+import ./checks { expect_peak, expect_width, only_peak }
+import ./signals { absent, peak, sampled, sharp, unit_noise, with_gap, with_noise, zeros }
 
 // For each of 100 draws of noise, adds up the areas of the peaks whose tops are in `first..=last`.
 fn areas_in_noise(signal: [F64?], first: Size, last: Size) -> List<F64> {
@@ -27,26 +17,29 @@ test "a foot doesn't run down a slope" {
     60,
     i => 2.0 * i + if i == 50.0 { 30.0 } else if 49.0 <= i <= 51.0 { 10.0 } else { 0.0 },
   )
-  expect_peak(only_peak(samples, sharp), (47, 50, 52), [100.0, 30.0, 50.0], false)
-  expect_width(only_peak(samples, sharp), 1.5, 50.0)
-  expect_peak(only_peak(samples.reversed(), sharp), (7, 9, 12), [100.0, 30.0, 50.0], false)
+  found = only_peak(samples, sharp)
+  expect_peak(found, (47, 50, 52), baseline: 100.0, height: 30.0, area: 50.0)
+  expect_width(found, 1.5, 50.0)
+
+  mirrored = only_peak(samples.reversed(), sharp)
+  expect_peak(mirrored, (7, 9, 12), baseline: 100.0, height: 30.0, area: 50.0)
 }
 
 test "nor down a decay" {
   samples = sampled(1000, i => 500.0 * (-i / 300.0).exp() + 50.0 * peak(i, 300.0, 5.0))
-  expect_area(only_peak(samples, unit_noise), (284, 300, 315), 608.3, false)
+  expect_peak(only_peak(samples, unit_noise), (284, 300, 315), area: 608.3, tolerance: 0.05)
 }
 
 test "nor to a distant step" {
   samples = sampled(3000, i => 50.0 * peak(i, 1500.0, 10.0) + if i < 1100.0 { 0.0 } else { 100.0 })
-  expect_area(only_peak(samples, unit_noise), (1461, 1500, 1539), 1253.0, false)
+  expect_peak(only_peak(samples, unit_noise), (1461, 1500, 1539), area: 1253.0, tolerance: 0.05)
 }
 
 test "a peak with a shoulder is halfway down by the ground beyond the shoulder" {
   samples = zeros(10) + [50.0, 100.0, 80.0, 60.0, 70.0, 55.0, 45.0, 30.0, 20.0, 10.0] + zeros(20)
   [first, second] = find_peaks(samples, sharp) else panic("there are two")
-  expect_peak(first, (8, 11, 13), [0.0, 100.0, 260.0], false)
-  expect_peak(second, (13, 14, 20), [0.0, 70.0, 260.0], false)
+  expect_peak(first, (8, 11, 13), baseline: 0.0, height: 100.0, area: 260.0)
+  expect_peak(second, (13, 14, 20), baseline: 0.0, height: 70.0, area: 260.0)
 }
 
 test "a peak on a steep slope in noise nearly always has its area within 6%" {
@@ -115,14 +108,14 @@ fn twins(valley: F64) -> List<F64?> {
 
 test "neighbors share a valley that's above the halfway levels of their far sides" {
   [first, second] = find_peaks(twins(51.0), sharp) else panic("there are two")
-  expect_peak(first, (8, 11, 16), [0.0, 100.0, 425.5], false)
-  expect_peak(second, (16, 21, 23), [0.0, 100.0, 425.5], false)
+  expect_peak(first, (8, 11, 16), baseline: 0.0, height: 100.0, area: 425.5)
+  expect_peak(second, (16, 21, 23), baseline: 0.0, height: 100.0, area: 425.5)
 }
 
 test "they stay apart if it only touches those" {
   [first, second] = find_peaks(twins(50.0), sharp) else panic("there are two")
-  expect_area(first, (8, 11, 14), 150.0, false)
-  expect_area(second, (18, 21, 23), 186.667, false)
+  expect_peak(first, (8, 11, 14), area: 150.0, tolerance: 0.05)
+  expect_peak(second, (18, 21, 23), area: 186.667, tolerance: 0.05)
 }
 
 test "or if it's above only one of them" {
@@ -162,12 +155,22 @@ fn before_a_rise(rise: F64) -> List<F64?> {
 
 test "a flank stops before a value that's above its top, and that cuts it" {
   samples = before_a_rise(30.0)
-  expect_peak(only_peak(samples, sharp), (6, 9, 11), [0.642857, 19.357143, 37.142857], true)
-  expect_area(only_peak(samples.reversed(), sharp), (3, 5, 7), 37.818, true)
+  found = only_peak(samples, sharp)
+  expect_peak(
+    found,
+    (6, 9, 11),
+    baseline: 0.642857,
+    height: 19.357143,
+    area: 37.142857,
+    is_cut: true,
+  )
+
+  mirrored = only_peak(samples.reversed(), sharp)
+  expect_peak(mirrored, (3, 5, 7), area: 37.818, is_cut: true, tolerance: 0.05)
 }
 
 test "it takes in one that's level with its top" {
-  expect_area(only_peak(before_a_rise(20.0), sharp), (6, 9, 11), 20.444, false)
+  expect_peak(only_peak(before_a_rise(20.0), sharp), (6, 9, 11), area: 20.444, tolerance: 0.05)
 }
 
 fn small_and_tall(size: Size) -> List<F64?> {
@@ -177,7 +180,7 @@ fn small_and_tall(size: Size) -> List<F64?> {
 test "a tall peak that an end or a gap cuts off leaves its neighbor low, and cut" {
   samples = each(small_and_tall(73), with_gap(small_and_tall(200), 70, 74))
   found = only_peak(samples, unit_noise)
-  expect_area(found, (35, 50, 58), 111.1, true)
+  expect_peak(found, (35, 50, 58), area: 111.1, is_cut: true, tolerance: 0.05)
   expect found.height.is_near(15.9, 0.05)
 }
 
@@ -203,7 +206,7 @@ test "however tall a peak that's cut off is, its neighbor stays above the baseli
     100.0 * (peak(i, F64(center), F64(width)) + 10.0.powi(power) * peak(i, F64(end), F64(width)))
   })
 
-  if is_cut_by_gap { samples += List<F64?>.filled(4, none) + zeros(20) }
+  if is_cut_by_gap { samples += absent(4) + zeros(20) }
   if is_reversed { samples.reverse() }
   found = only_peak(samples, Options { ..unit_noise, max_window: 19 })
   truth = F64(100 * width) * math.tau.sqrt()

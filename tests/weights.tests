@@ -1,5 +1,5 @@
 import big
-import peaksmooth { Weights, exact_weights }
+import peaksmooth { exact_weights }
 
 fn centered(radius: Size) -> List<Int> { List.filled_by(2 * radius + 1, i => i - radius) }
 
