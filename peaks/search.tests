@@ -10,7 +10,7 @@ test "a valley goes by the upper edges, and a top by the lower ones" {
   expect turns(edges) == [(1, 3, 5)]
 }
 
-test "ties go to the earliest" {
+test "of valleys or tops that tie, the earliest is taken" {
   edges = [(0.0, 1.0), (-1.0, 1.0), (5.0, 6.0), (5.0, 7.0), (0.0, 1.0), (-1.0, 1.0)]
   expect turns(edges) == [(0, 2, 4)]
 }
@@ -38,7 +38,7 @@ test "a top moves to the highest position in the gaps that touch it, and no furt
   expect turns(exactly([0.0, 4.0, 5.0, 4.0, 9.0, 0.0]), [1, 4]) == [(0, 2, 5)]
 }
 
-test "that goes by the lower edges, and ties go to the earliest" {
+test "a top moves into a gap by the lower edges, and ties go to the earliest" {
   expect turns([(0.0, 1.0), (5.0, 6.0), (4.0, 20.0), (0.0, 1.0)], [2]) == [(0, 1, 3)]
   expect turns(exactly([0.0, 5.0, 5.0, 5.0, 0.0]), [1, 3]) == [(0, 1, 4)]
 }

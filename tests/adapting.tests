@@ -20,7 +20,7 @@ test "a sharp peak keeps its height, while the quiet stretches are smoothed" {
   expect rms_error(smoothed.values()[..400], truth[..400]) < 0.3
 }
 
-test "it beats every single size of window on a mix of peaks" {
+test "adapting beats every single size of window on a mix of peaks" {
   truth = sampled(1000, x => 50.0 * peak(x, 200.0, 1.5) + 20.0 * peak(x, 600.0, 30.0))
   samples = with_noise(truth, 1.0)
   size = 3 + 2 * each(0..20)

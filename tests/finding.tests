@@ -45,7 +45,7 @@ test "rounding makes no peaks in a level, or in a smoothed cycle" {
 }
 
 // Smoothing may move a sample by a few roundings, so it rings where a tail fades into the level.
-test "nor in the tails of a peak with no noise" {
+test "rounding makes no peaks in the tails of a peak with no noise" {
   (level, width) = (each(0.0, 1.0, -1e6), each(1.0, 3.0, 10.0))
   samples = sampled(300, i => level + peak(i, 150.0, width))
   expect tops(samples, Options { degree: each(0, 2, 4), noise: 0.0 }) == [150]
@@ -53,7 +53,7 @@ test "nor in the tails of a peak with no noise" {
 
 type Step = Int where 0 <= it <= 60
 
-test "nor in a series that only rises, by steps as small as its rounding" (steps: List<Step>) {
+test "rounding makes no peaks in a series that only rises, by tiny steps" (steps: List<Step>) {
   var level = each(1.0, -3e7)
   var samples = List<F64?>()
   for step in steps {
@@ -78,7 +78,7 @@ test "a significance has to be finite and not negative" {
   expect tops([0.0, 1e300, 0.0], Options { noise: 2.0 }, F64.max_value()) == []
 }
 
-test "what smoothing refuses is refused alike" {
+test "find_peaks refuses what smooth does, for the same reason" {
   significance = each(5.0, -1.0)
   expect find_peaks([1.0, F64.nan(), 3.0], significance: significance) fails :not_finite(1)
   expect find_peaks([], Options { max_window: 100 }, significance) fails :even_window(100)
@@ -92,7 +92,7 @@ test "a peak that's centered between two positions has its top at the first" {
 }
 
 // A moving average gives the same value at every position that shares a window at an end.
-test "a valley that ties only in exact arithmetic is at its first position too" {
+test "a valley that ties only in exact arithmetic is at its first position" {
   samples = with_noise(sampled(15, i => 100.0 - 10.0 * (i - 7.0).abs()), 0.5, each(0..20))
   peaks = find_peaks(samples, Options { degree: 0, min_window: 5, max_window: 5, noise: 0.5 })
   expect peaks.map(found => (found.left_foot, found.right_foot)) == [(0, 12)]

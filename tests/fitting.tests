@@ -86,7 +86,7 @@ test "nothing is made up beyond the first and last samples" {
   expect reported("..#######.") == "..#######."
 }
 
-test "a sample with too few neighbors is missing too" {
+test "a present sample with too few neighbors is missing" {
   expect reported("####......#......####") == "####.............####"
   expect reported(each("##", "#.", "..")) == ".."
   expect reported("") == ""
@@ -135,7 +135,7 @@ test "a window stops short of a size whose estimate overflows" {
   expect smooth([1e308, -1e308, 1e308]).values() == [1e308, -1e308, 1e308]
 }
 
-test "so it does when its interval reaches infinity" {
+test "a window stops short of an overflow, even when its interval reaches infinity" {
   extreme = each(F64.max_value(), -F64.max_value())
   samples = sampled(20, x => if 8.0 <= x < 13.0 { extreme } else { 1.0 })
   expect smooth(samples).values() == samples

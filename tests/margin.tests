@@ -48,7 +48,7 @@ test "peaks that are far apart each get the whole margin" {
   expect_peak(second, (20 - margin, 23, 24 + margin), baseline: 0.0, height: 20.0, area: 20.0)
 }
 
-test "a foot may pass its valley" {
+test "a margin may take a foot past its valley" {
   found = only_peak(on_a_slope, margin: 1)
   expect_peak(found, (4, 8, 11), baseline: 8.0, height: 20.0, area: 32.0, is_cut: true)
 }
@@ -79,12 +79,12 @@ test "peaks whose feet meet become a group" {
   expect_peak(second, (15, 23, 30), baseline: 0.0, height: 20.0, area: 35.0, is_cut: true)
 }
 
-test "a foot that's already shared stays, and the outer ones move" {
+test "a margin leaves a shared foot where it is, and moves the outer ones" {
   expect feet(pair, margin: 0) == [(3, 6), (6, 9)]
   expect feet(pair, margin: 2) == [(1, 6), (6, 11)]
 }
 
-test "a foot stops at a missing position, and not halfway to a peak beyond it" {
+test "a margin stops a foot at a missing position, and not halfway to a peak beyond it" {
   samples = zeros(8) + [30.0] + zeros(12) + [none] + zeros(4) + [20.0] + zeros(8)
   expect feet(samples, unsmoothed, margin: 2) == [(3, 11), (22, 29)]
 
@@ -94,7 +94,7 @@ test "a foot stops at a missing position, and not halfway to a peak beyond it" {
   expect_peak(second, (22, 26, 34), baseline: 0.0, height: 20.0, area: 20.0, is_cut: true)
 }
 
-test "a foot passes a filled gap" {
+test "a margin takes a foot past a filled gap" {
   samples: List<F64?> = [0.0, 0.0, 0.0, 0.0, 9.0, 0.0, 0.0, 0.0, 0.0, none, 0.0, 0.0, 0.0]
   found = only_peak(samples, margin: 6)
   expect_peak(found, (0, 4, 11), baseline: 0.0, height: 9.0, area: 9.0, is_cut: true)

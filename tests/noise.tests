@@ -16,7 +16,7 @@ test "a flat series has no noise at all" {
   expect estimate_noise(with_gaps(sampled(50, _ => 0.1), 0.3)) == 0.0
 }
 
-test "an estimate takes twenty present samples" {
+test "a noise estimate takes twenty present samples" {
   var samples = sampled(20, x => x % 2.0)
 
   // Each third difference is 4, and its weights -1, 3, -3 and 1 have a length of the root of 20.
@@ -28,7 +28,7 @@ test "an estimate takes twenty present samples" {
   expect estimate_noise([1.0, none, 2.0, 5.0, none]) is none
 }
 
-test "samples that can't be measured are refused" {
+test "a noise estimate refuses samples that aren't finite, or that overflow" {
   expect estimate_noise([1.0, none, each(F64.nan(), F64.infinity())]) fails :not_finite(2)
   huge: List<F64?> = [none] + repeated([1e308, -1e308], 10)
   expect estimate_noise(huge) fails :overflow(1)

@@ -15,13 +15,13 @@ test "two huge samples don't hide a peak in another stretch" {
   expect_peak(second, (797, 800, 801), baseline: 0.0, height: 100.0, area: 100.0)
 }
 
-test "nor shrink one" {
+test "two huge samples don't shrink a peak in another stretch" {
   samples = overloaded(1e20)[..799] + [50.0, 100.0, 50.0] + zeros(198)
   [_, second] = find_peaks(samples) else panic("there are two")
   expect_peak(second, (797, 800, 802), baseline: 0.0, height: 100.0, area: 200.0)
 }
 
-test "nor hide one in their own stretch, when they cancel" {
+test "two huge samples that cancel don't hide a peak in their own stretch" {
   samples = zeros(1) + [-1e20, 1e20] + zeros(797) + [100.0] + zeros(199)
   peaks = find_peaks(samples, Options { degree: 0, min_window: 5, max_window: 5, noise: 1.0 })
   found = peaks.first_where(found => found.top == 798) else panic("it's lost")
@@ -90,7 +90,9 @@ test "no huge samples change the peaks of a stretch whose windows can't reach th
 }
 
 // A huge dip is a valley, so here a foot may move along the level.
-test "nor the size of a peak that's far along their own stretch" (setting: Setting) {
+test "no huge samples change the size of a peak that's far along their own stretch" (
+  setting: Setting,
+) {
   far = zeros(40) + [100.0] + zeros(20)
   for glitches in all_glitches() {
     [wanted] = peaks_with(glitches, 0.0, 0, far, setting) else panic("there's one")
@@ -118,7 +120,7 @@ type Length = Int where 0 <= it <= 64
 type HighDegree = Int where 4 <= it <= 12
 
 // The gaps are no longer than the stretch, so no polynomial of these degrees comes near the series.
-test "nor does it, or a few, at any degree and wherever they fall" (
+test "a few huge samples between long gaps change no peak, at any high degree" (
   extra: Length,
   count: Choice,
   beyond: Length,

@@ -236,7 +236,7 @@ test "noisy peaks on a slope, with gaps, give the model's answers" (
   compare_noisy_peaks(seed, gaps, significance, mix)
 }
 
-test "so do they with a margin, even one as long as the series" (
+test "noisy peaks give the model's answers with a margin, even one as long as the series" (
   seed: u16,
   gaps: Choice,
   significance: Choice,
@@ -246,7 +246,7 @@ test "so do they with a margin, even one as long as the series" (
   compare_noisy_peaks(seed, gaps, significance, mix, margin else 120)
 }
 
-test "so do a moving average's tied valleys, and its height of zero" {
+test "a moving average's tied valleys, and its height of zero, give the model's answers" {
   average = Mix { degree: 0, has_slope: false, smallest: 0, spacing: 0, noise: 0 }
   compare_noisy_peaks(121, 0, 2, average)
   compare_noisy_peaks(120, 2, 0, Mix { ..average, smallest: 2, noise: 2 })

@@ -17,23 +17,23 @@ test "a line gets the largest window where it crosses zero" {
   expect smoothed.windows().all(window => window is some(used) and used.size() == 101)
 }
 
-test "so does a line whose large samples are far outside the window" {
+test "a line gets the largest window when its large samples are far outside it" {
   expect_largest_windows(sampled(10_000, i => 0.1 * i - 500.0), noise: each(some(0.0), none))
 }
 
-test "so does a parabola whose terms cancel, with or without gaps" {
+test "a parabola whose terms cancel gets the largest window, with or without gaps" {
   parabola = sampled(300, i => 0.01 * i * i - 3.0 * i + 225.0)
   expect_largest_windows(with_gaps(parabola, each(0.0, 0.1)))
 }
 
-test "so does a long polynomial of a high degree, with or without gaps" {
+test "a long polynomial of a high degree gets the largest window, with or without gaps" {
   degree = each(5, 8, 12)
   samples = with_gaps(sampled(1000, i => (0.002 * i - 1.0).powi(degree) - 0.1), each(0.0, 0.01))
   windows = smooth(samples, Options { degree, max_window: 19, noise: 0.0 }).windows()
   expect windows.all(window => window is some(used) and used.size() == 19)
 }
 
-test "so does a line of the smallest or the largest floats" {
+test "a line of the smallest or the largest floats gets the largest window" {
   unit = each(1e-320, 1e-308, 1e307)
   expect_largest_windows(sampled(300, i => (0.1 * i - 15.0) * unit))
 }
@@ -41,7 +41,7 @@ test "so does a line of the smallest or the largest floats" {
 type Root = Int where 0 <= it <= 120
 type Roots = List<Root> where it.size <= 4
 
-test "so does any polynomial that's off by a few roundings of its largest sample" (
+test "a polynomial that's off by a few roundings of its largest sample gets the largest window" (
   roots: Roots,
   seed: u16,
 ) {

@@ -25,12 +25,12 @@ test "a foot doesn't run down a slope" {
   expect_peak(mirrored, (7, 9, 12), baseline: 100.0, height: 30.0, area: 50.0)
 }
 
-test "nor down a decay" {
+test "a foot doesn't run down a decay" {
   samples = sampled(1000, i => 500.0 * (-i / 300.0).exp() + 50.0 * peak(i, 300.0, 5.0))
   expect_peak(only_peak(samples, unit_noise), (284, 300, 315), area: 608.3, tolerance: 0.05)
 }
 
-test "nor to a distant step" {
+test "a foot doesn't run to a distant step" {
   samples = sampled(3000, i => 50.0 * peak(i, 1500.0, 10.0) + if i < 1100.0 { 0.0 } else { 100.0 })
   expect_peak(only_peak(samples, unit_noise), (1461, 1500, 1539), area: 1253.0, tolerance: 0.05)
 }
@@ -112,13 +112,13 @@ test "neighbors share a valley that's above the halfway levels of their far side
   expect_peak(second, (16, 21, 23), baseline: 0.0, height: 100.0, area: 425.5)
 }
 
-test "they stay apart if it only touches those" {
+test "neighbors stay apart if their valley only touches their far sides' halfway levels" {
   [first, second] = find_peaks(twins(50.0), sharp) else panic("there are two")
   expect_peak(first, (8, 11, 14), area: 150.0, tolerance: 0.05)
   expect_peak(second, (18, 21, 23), area: 186.667, tolerance: 0.05)
 }
 
-test "or if it's above only one of them" {
+test "neighbors stay apart if their valley is above only one far side's halfway level" {
   var samples = twins(51.0)
   samples[each(11, 21)] = 102.0
   [first, second] = find_peaks(samples, sharp) else panic("there are two")
@@ -169,7 +169,7 @@ test "a flank stops before a value that's above its top, and that cuts it" {
   expect_peak(mirrored, (3, 5, 7), area: 37.818, is_cut: true, tolerance: 0.05)
 }
 
-test "it takes in one that's level with its top" {
+test "a flank takes in a value that's level with its top" {
   expect_peak(only_peak(before_a_rise(20.0), sharp), (6, 9, 11), area: 20.444, tolerance: 0.05)
 }
 
@@ -184,7 +184,7 @@ test "a tall peak that an end or a gap cuts off leaves its neighbor low, and cut
   expect found.height.is_near(15.9, 0.05)
 }
 
-test "one that's whole leaves it as it is" {
+test "a tall peak that's whole leaves its neighbor's area as it is" {
   [small, tall] = find_peaks(small_and_tall(200), unit_noise) else panic("there are two")
   expect small.area.is_near(143.7, 0.05) and not small.is_cut
   expect tall.area.is_near(7513.0, 0.05) and not tall.is_cut
