@@ -26,6 +26,10 @@ pub fn only_peak(samples: [F64?], options: Options = Options {}, margin: Size = 
   peaks[0]
 }
 
+pub fn measures(found: Peak) -> List<F64?> {
+  [found.baseline, found.height, found.area, found.width, found.center]
+}
+
 // Expects two numbers that are within the tolerance, or else that both are none.
 pub fn expect_near(found: F64?, wanted: F64?, tolerance: F64) {
   expect (found is none) == (wanted is none)

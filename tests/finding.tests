@@ -1,5 +1,5 @@
 // Which peaks are found.
-import peaksmooth { Options, Problem, find_peaks }
+import peaksmooth { Options, find_peaks }
 import ./checks { tops }
 import ./signals { peak, sampled, unsmoothed, with_noise, zeros }
 
@@ -69,20 +69,6 @@ test "rounding makes no peaks in a series that only rises, by tiny steps" (steps
 test "a level top is at its first position, whatever the windows over it" {
   samples = sampled(60, i => if 20.0 <= i < 40.0 { 0.7 } else { 0.1 })
   expect tops(samples, Options { degree: each(0..=4) }) == [20]
-}
-
-test "a significance has to be finite and not negative" {
-  expect find_peaks([], significance: each(-1.0, F64.nan(), F64.infinity())) fails :bad_significance
-  expect "{Problem.bad_significance}" == "significance has to be finite and not negative"
-  expect tops([0.0, 0.1, 0.0], unsmoothed, 0.0) == [1]
-  expect tops([0.0, 1e300, 0.0], Options { noise: 2.0 }, F64.max_value()) == []
-}
-
-test "find_peaks refuses what smooth does, for the same reason" {
-  significance = each(5.0, -1.0)
-  expect find_peaks([1.0, F64.nan(), 3.0], significance: significance) fails :not_finite(1)
-  expect find_peaks([], Options { max_window: 100 }, significance) fails :even_window(100)
-  expect find_peaks([1e308, -1e308, 1e308], Options { min_window: 3 }) fails :overflow(0)
 }
 
 test "a peak that's centered between two positions has its top at the first" {

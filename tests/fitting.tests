@@ -1,7 +1,7 @@
 import math
-import peaksmooth { Options, Problem, Window, estimate_noise, exact_weights, smooth }
+import peaksmooth { Options, Window, exact_weights, smooth }
 import ./checks { expect_all_near }
-import ./signals { fixed, repeated, sampled, with_gaps, with_noise, zeros }
+import ./signals { fixed, sampled, with_gaps, with_noise, zeros }
 
 test "one size of window is the classic filter, ends included" {
   smoothed = smooth([2.0, 2.0, 5.0, 2.0, 1.0, 0.0, 1.0, 4.0, 9.0], fixed(5))
@@ -23,12 +23,6 @@ test "a window of 1 has the noise as its standard error, at any threshold" {
   expect smoothed.windows()[2] == Window { start: 2, end: 3 }
   expect smoothed.standard_errors()[2] == 2.0
   expect smoothed.standard_errors()[5] is none
-}
-
-test "a standard error that overflows is refused" {
-  samples: List<F64?> = [1.0, 1.0, none, none, none, 1.0]
-  expect smooth(samples, Options { noise: 1e308 }) succeeds  // The gap's weights give 1.6e308.
-  expect smooth(samples, Options { noise: 1.2e308 }) fails :overflow(2)
 }
 
 test "at degrees beyond the model's, a point is the exact weights applied to its window" {
@@ -98,108 +92,7 @@ test "a window is never longer than the series" {
   expect windows.all(window => window == Window { start: 0, end: 4 })
 }
 
-test "options that make no sense are refused" {
-  expect smooth([], Options { derivatives: [1, 3] }) fails :derivative_above_degree(3)
-  expect smooth([], Options { spacing: each(0.0, F64.nan(), F64.infinity()) }) fails :bad_spacing
-  expect smooth([], Options { threshold: each(-1.0, F64.nan()) }) fails :bad_threshold
-  expect smooth([], Options { noise: each(-1.0, F64.infinity()) }) fails :bad_noise
-  expect smooth([], Options { min_window: 7, max_window: 5 }) fails :min_window_above_max
-  expect smooth([], Options { min_window: 0 }) fails :even_window(0)
-  expect smooth([], Options { max_window: 10 }) fails :even_window(10)
-  expect smooth([], Options { neighborhood: 4 }) fails :even_window(4)
-  expect smooth([], Options { degree: 5, max_window: 5 }) fails :window_too_small(5)
-  expect smooth([], Options { neighborhood: 1 }) fails :window_too_small(1)
-}
-
-test "a neighborhood has to be odd, even if it's cut to the largest window" {
-  size = each(8, 100, 102, 1000)
-  expect smooth([], Options { neighborhood: size }) fails :even_window(size)
-  expect smooth([], Options { neighborhood: size + 1 }) succeeds
-}
-
 test "a neighborhood that's cut fills only the gaps that its new size allows" {
   options = Options { neighborhood: 103, max_window: 9 }
   expect reported("#####....#####.....#####", options) == "##############.....#####"
-}
-
-test "a result that isn't finite is refused" {
-  expect smooth([1.0, F64.nan(), 3.0]) fails :not_finite(1)
-  expect smooth([1e308, -1e308, 1e308], Options { min_window: 3 }) fails :overflow(0)
-  expect smooth([0.0, 1e10, 2e10], Options { derivatives: [1], spacing: 1e-300 }) fails :overflow(0)
-}
-
-test "a window stops short of a size whose estimate overflows" {
-  smoothed = smooth([-1e308, -0.5e308, 0.0, 0.5e308, 1e308], Options { noise: 0.0 })
-  expect smoothed.windows()[0] == Window { start: 0, end: 3 }
-  expect smoothed.values()[0] == -1e308
-  expect smooth([1e308, -1e308, 1e308]).values() == [1e308, -1e308, 1e308]
-}
-
-test "a window stops short of an overflow, even when its interval reaches infinity" {
-  extreme = each(F64.max_value(), -F64.max_value())
-  samples = sampled(20, x => if 8.0 <= x < 13.0 { extreme } else { 1.0 })
-  expect smooth(samples).values() == samples
-}
-
-type Halves = Int where -2 <= it <= 2
-
-test "allowing larger windows never gets a series refused" (
-  readings: List<Halves>,
-  degree: Small,
-  has_slope: Bool,
-) {
-  samples = readings.map(n => some(F64(n) * (F64.max_value() / 2.0)))
-  size = 2 * degree.ceil_div(2) + 1
-  derivatives: List<Size> = if has_slope { [min(degree, 1)] } else { [] }
-  smallest = Options { ..fixed(size), degree, derivatives, noise: each(0.0, 1e308) }
-  _ = smooth(samples, smallest) catch :overflow(_) { return }
-  expect smooth(samples, Options { ..smallest, max_window: 19 }) succeeds
-}
-
-test "the largest options are handled without a panic" {
-  largest = 1 << 56
-  expect smooth([1.0], Options { degree: largest }) fails :window_too_small(101)
-  expect smooth([1.0], Options { degree: largest - 2, max_window: largest - 1 }).values() == [none]
-  options = Options {
-    max_window: largest - 1,
-    neighborhood: largest - 1,
-    threshold: F64.max_value(),
-  }
-
-  expect smooth([1.0, 1.0, none, 1.0], options).values() == [1.0, 1.0, 1.0, 1.0]
-}
-
-type Exponent = Int where -1074 <= it <= 300
-type Small = Int where 0 <= it <= 8
-
-// The claims leave out panics, and don't say how large a sample has to be to overflow.
-test "samples up to 1e100 are accepted, at degrees up to 8 and with any gaps" (
-  readings: List<(i32, Exponent)?>,
-  degree: Small,
-  radii: (Small, Small, Small?),
-) {
-  samples = readings.map(reading => reading.map(((n, exponent)) => F64(n).ldexp(exponent)))
-  expect estimate_noise(repeated(samples, 5)) succeeds
-
-  (smallest, extra, reach) = radii
-  least_radius = degree.ceil_div(2)
-  options = Options {
-    degree,
-    derivatives: [degree, degree / 2],
-    spacing: each(1e-10, -1e10),
-    min_window: 2 * smallest + 1,
-    max_window: 2 * (max(smallest, least_radius) + extra) + 1,
-    neighborhood: reach.map(radius => 2 * (least_radius + radius) + 1),
-  }
-
-  expect smooth(samples, options) succeeds
-}
-
-test "a refusal's message names what to change" {
-  expect "{Problem.not_finite(4)}" == "sample 4 isn't finite. Pass none for an absent sample"
-  expect "{Problem.even_window(102)}" == "a window's size has to be odd, and 102 isn't"
-  expect "{Problem.derivative_above_degree(3)}" == "derivative 3 needs a degree of at least 3"
-  expect "{Problem.bad_spacing}".starts_with("spacing")
-  expect "{Problem.bad_threshold}".starts_with("threshold")
-  expect "{Problem.bad_noise}".starts_with("noise")
 }

@@ -100,12 +100,6 @@ test "a margin takes a foot past a filled gap" {
   expect_peak(found, (0, 4, 11), baseline: 0.0, height: 9.0, area: 9.0, is_cut: true)
 }
 
-test "a measure that only overflows with a margin is refused" {
-  samples = zeros(8) + [30.0] + zeros(8) + [1e308, 1e308]
-  expect find_peaks(samples, unsmoothed).size == 1
-  expect find_peaks(samples, unsmoothed, margin: Size.largest()) fails :overflow(8)
-}
-
 fn mean_area_of_tallest(margin: Size) -> F64 {
   signal = sampled(800, i => {
     i / 5.0 + if i < 300.0 { 0.0 } else { 200.0 * (-(i - 300.0) / 20.0).exp() }

@@ -111,23 +111,6 @@ test "a peak that isn't above its baseline has no width, and its area is negativ
   expect found.width is none and found.center is none
 }
 
-test "a width or a center that overflows is refused" {
-  expect find_peaks([0.0, 0.1, 0.1, 0.0], Options { spacing: 1e308 }) fails :overflow(1)
-  expect find_peaks([0.0, 0.0, 0.1, 0.0], Options { spacing: 1e308 }) fails :overflow(2)
-
-  // Only the drop from the top to a foot is too large here.
-  expect find_peaks([1e308, -1e308, 1e308, -1e308, 1e308]) fails :overflow(2)
-}
-
-test "a measure that overflows is refused, and a large one that fits isn't" {
-  expect find_peaks([-1e308, 1e308, -1e308]) fails :overflow(1)
-  expect find_peaks([0.0, 1e308, 1e308, 0.0]) fails :overflow(1)
-  expect find_peaks([0.0, 1e10, 0.0], Options { spacing: 1e300 }) fails :overflow(1)
-
-  found = only_peak([1.5e308, 1.5e308, 1.5e308, 1.75e308, 1.5e308, 1.5e308])
-  expect found.baseline == 1.5e308 and found.area == 1.75e308 - 1.5e308
-}
-
 test "three peaks in noise are nearly always found, and their mean areas are within 3%" {
   signal = sampled(1000, i => {
     i / 100.0

@@ -309,30 +309,3 @@ test "every pattern of gaps in nine samples gives the model's answers" {
     compare(samples, rules)
   }
 }
-
-test "any floats give finite results or a reason" (
-  readings: List<F64?>,
-  spacing: F64,
-  degree: Degree,
-) {
-  samples = repeated(readings, each(1, 5))
-  smoothed = smooth(samples, Options { degree, derivatives: [degree], spacing }) catch problem {
-    match problem {
-      :not_finite(position) => expect samples[position] is some(x) and not x.is_finite()
-      :bad_spacing => expect spacing == 0.0 or not spacing.is_finite()
-      :overflow(_) => {
-        expect spacing.abs() < 1e-50 or samples.any(sample => sample is some(x) and x.abs() > 1e100)
-      }
-      else => panic("the other options are valid")
-    }
-
-    return
-  }
-
-  for point in smoothed.points {
-    if point is some(found) {
-      expect found.value.is_finite() and found.derivatives[0].is_finite()
-      expect found.standard_error.is_finite()
-    }
-  }
-}

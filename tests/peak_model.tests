@@ -2,8 +2,8 @@
 // reports.
 import peaksmooth { Options, Peak, find_peaks, smooth }
 import random
-import ./checks { expect_near }
-import ./signals { peak, repeated, sampled, unsmoothed, with_gaps, with_noise }
+import ./checks { expect_near, measures }
+import ./signals { peak, sampled, unsmoothed, with_gaps, with_noise }
 
 const rounding_allowance = 1e-10
 
@@ -177,10 +177,6 @@ fn peaks_of(spots: [Spot], spacing: F64, margin: Size) -> List<Peak> {
   })
 }
 
-fn measures(found: Peak) -> List<F64?> {
-  [found.baseline, found.height, found.area, found.width, found.center]
-}
-
 fn compare(samples: [F64?], options: Options, significance: F64, margin: Size = 0) {
   peaks = find_peaks(samples, options, significance, margin)
   wanted = stretches(samples, options, significance)
@@ -263,22 +259,5 @@ test "every short series of a few levels gives the model's answers" {
       5.0,
       margin,
     )
-  }
-}
-
-test "any finite floats give finite peaks, or an overflow if they're huge" (
-  readings: List<F64>,
-  degree: Degree,
-) {
-  samples = with_gaps(repeated(readings.filter(x => x.is_finite()).map(x => some(x)), 3), 0.1)
-  options = Options { degree, spacing: each(1e-300, -1e100), noise: each(some(0.0), none) }
-  (significance, margin) = (each(0.0, 5.0, F64.max_value()), each(0, Size.largest()))
-  peaks = find_peaks(samples, options, significance, margin) catch problem {
-    expect problem is :overflow(_) and readings.any(x => x.abs() > 1e100)
-    return
-  }
-
-  for measure in peaks.flat_map(measures) {
-    if measure is some(x) { expect x.is_finite() }
   }
 }
