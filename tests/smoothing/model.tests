@@ -1,7 +1,7 @@
 // Compares the package with a slow, plain version in floats, which calls none of its code.
 import peaksmooth { Options, Smoothed, estimate_noise, smooth }
-import ./checks { at, expect_near, window_sizes }
-import ./signals { peak, repeated, sampled, with_gaps, with_noise, zeros }
+import ../checks { at, expect_near, window_sizes }
+import ../signals { peak, repeated, sampled, with_gaps, with_noise, zeros }
 
 // With no noise, two windows whose exact answers are equal would disagree in the model's last bits.
 const rounding_allowance = 1e-10

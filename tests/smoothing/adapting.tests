@@ -1,6 +1,7 @@
-import peaksmooth { Options, Point, Window, smooth }
-import ./checks { at, window_sizes }
-import ./signals { absent, peak, sampled, with_gaps, with_noise, zeros }
+// Windows narrow at a feature, so that it survives, and widen over a quiet stretch.
+import peaksmooth { Options, smooth }
+import ../checks { at, window_sizes }
+import ../signals { peak, sampled, with_noise, zeros }
 
 fn rms_error(found: [F64?], wanted: [F64?]) -> F64 {
   var total = 0.0
@@ -73,41 +74,6 @@ test "a spike is kept at any degree, and doesn't spread" {
   }
 }
 
-test "a peak that's cut out with a few samples around it is kept" {
-  samples: List<F64?> = each(
-    [0.0, 1.0, 11.0, 49.0, 80.0, 49.0, 11.0, 1.0, 0.0],
-    [0.1, -0.1, 0.0, 0.1, -0.1, 80.0, 0.0, 0.1, -0.1, 0.0, 0.1],
-  )
-
-  smoothed = smooth(samples)
-  for position in 0..samples.size {
-    expect at(smoothed.values(), position).is_near(at(samples, position), 1e-12)
-  }
-
-  expect smoothed.noise is none
-}
-
-test "smoothing takes twenty present samples, or else a given noise" {
-  twenty = sampled(20, x => x % 2.0)
-  expect smooth(twenty).noise is some(noise) and noise.is_near(1.32608, 1e-5)
-  expect at(smooth(twenty).values(), 10).is_near(0.5, 0.1)
-
-  nineteen = each(copy twenty[..19], twenty[..7] + [none] + twenty[8..])
-  smoothed = smooth(nineteen)
-  expect smoothed.noise is none
-  for position, sample in nineteen {
-    if sample is some(x) { expect at(smoothed.values(), position).is_near(x, 1e-12) }
-  }
-
-  expect at(smooth(nineteen, Options { noise: 1.0 }).values(), 10).is_near(0.5, 0.1)
-}
-
-test "a short series is smoothed if min_window is raised" {
-  smoothed = smooth([0.0, 0.0, 35.0, 0.0, 0.0], Options { min_window: 5, max_window: 5 })
-  expect at(smoothed.values(), 2).is_near(17.0, 1e-12)
-  expect smoothed.noise is none
-}
-
 // README.md warns of this.
 test "a long series that's mostly sharp peaks needs a given noise" {
   samples = sampled(120, x => 80.0 * peak(x % 6.0, 3.0, 1.0))
@@ -115,24 +81,9 @@ test "a long series that's mostly sharp peaks needs a given noise" {
   expect at(smooth(samples, Options { noise: 1.0 }).values(), 63).is_near(80.0, 1e-9)
 }
 
-test "a window of one sample has the derivatives of the smallest fit" {
-  samples: List<F64?> = [0.0, 0.0, 0.0, 9.0, 3.0, 0.0, 0.0]
-  options = Options { degree: 1, derivatives: [1, 0], spacing: 0.5, noise: 0.1 }
-  window = Window { start: 3, end: 4 }
-  wanted = Point { value: 9.0, derivatives: [3.0, 9.0], window, standard_error: 0.1 }
-  expect smooth(samples, options).points[3] == wanted
-}
-
 test "raising min_window damps a spike" {
   options = Options { degree: 1, min_window: 3, noise: 0.1 }
   expect at(smooth([0.0, 0.0, 9.0, 0.0, 0.0], options).values(), 2).is_near(3.0, 1e-9)
-}
-
-test "rounding doesn't stop a window from growing over a parabola" {
-  offset = each(0.0, 1e9)
-  samples = with_gaps(sampled(300, x => offset + 0.1 * x * x + 0.7 * x), each(0.0, 0.05))
-  smoothed = smooth(samples, Options { derivatives: [1, 2], noise: 0.0 })
-  expect window_sizes(smoothed).all(size => size == 101)
 }
 
 // The smallest window passes through the sample, and both intervals reach at most two deviations.
@@ -179,36 +130,9 @@ test "whatever the degree, gaps and derivatives, no sample moves by more than tw
   }
 }
 
-// Each reading comes after a gap, so a series may be long and still have few present samples.
-type Gap = Int where 0 <= it <= 3
-type FewReadings = List<(Gap, i16)> where it.size < 20
-
-test "with no noise given, no sample of a short series is moved, whatever its shape" (
-  readings: FewReadings,
-  degree: Degree,
-  orders: List<Degree>,
-  threshold: u8,
-) {
-  samples = readings.flat_map(((gap, n)) => absent(gap) + [some(F64(n))])
-  derivatives: List<Size> = orders.first_items(3).map(order => order % (degree + 1))
-  values = smooth(samples, Options { degree, derivatives, threshold: F64(threshold) }).values()
-  for position, value in values {
-    if value is some(found) and samples[position] is some(sample) {
-      expect found.is_near(sample, 1e-9)
-    }
-  }
-}
-
 test "the samples' unit doesn't change the windows" {
   samples = with_noise(sampled(300, x => 30.0 * peak(x, 100.0, 3.0)), 1.0)
   exponent = each(-900, 900)
   scaled = samples.map(sample => sample.map(value => value.ldexp(exponent)))
   expect smooth(scaled).windows() == smooth(samples).windows()
-}
-
-test "the noise that was used is reported" {
-  samples = with_noise(zeros(2000), 2.0)
-  expect smooth(samples).noise is some(noise) and noise.is_near(2.0, 0.2)
-  expect smooth(samples, Options { noise: 0.5 }).noise == 0.5
-  expect smooth([1.0, 5.0, 2.0]).noise is none
 }

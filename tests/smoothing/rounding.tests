@@ -1,7 +1,8 @@
 // A polynomial with no noise gets the largest window, and allowing for its rounding costs no peak.
 import peaksmooth { Options, smooth }
 import random
-import ./signals { absent, peak, sampled, with_gaps }
+import ../checks { window_sizes }
+import ../signals { absent, peak, sampled, with_gaps }
 
 fn expect_largest_windows(samples: [F64?], degree: Size = 2, noise: F64? = 0.0) {
   derivatives: List<Size> = List.filled_by(degree, index => index + 1)
@@ -129,4 +130,11 @@ test "a decay keeps its tail, far below the rounding of its first sample" {
 test "a spike of a hundred roundings is kept" {
   samples = sampled(300, x => if x == 150.0 { 1.0 + 100.0 * F64.epsilon() } else { 1.0 })
   expect smooth(samples).values()[150] == samples[150]
+}
+
+test "rounding doesn't stop a window from growing over a parabola" {
+  offset = each(0.0, 1e9)
+  samples = with_gaps(sampled(300, x => offset + 0.1 * x * x + 0.7 * x), each(0.0, 0.05))
+  smoothed = smooth(samples, Options { derivatives: [1, 2], noise: 0.0 })
+  expect window_sizes(smoothed).all(size => size == 101)
 }

@@ -1,3 +1,4 @@
+// The exact weights.
 import big
 import peaksmooth { exact_weights }
 

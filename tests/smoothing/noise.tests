@@ -1,6 +1,7 @@
-import peaksmooth { estimate_noise }
-import ./checks { expect_near }
-import ./signals { peak, repeated, sampled, with_gaps, with_noise }
+// The estimate of the noise.
+import peaksmooth { Options, estimate_noise, smooth }
+import ../checks { expect_near }
+import ../signals { peak, repeated, sampled, with_gaps, with_noise, zeros }
 
 test "the noise is found under a steep curve, with or without gaps" {
   curve = sampled(10_000, x => 0.5 * x * x - 40.0 * x)
@@ -33,4 +34,11 @@ test "a noise estimate refuses samples that aren't finite, or that overflow" {
   huge: List<F64?> = [none] + repeated([1e308, -1e308], 10)
   expect estimate_noise(huge) fails :overflow(1)
   expect estimate_noise(huge[..20]) is none
+}
+
+test "the noise that was used is reported" {
+  samples = with_noise(zeros(2000), 2.0)
+  expect smooth(samples).noise is some(noise) and noise.is_near(2.0, 0.2)
+  expect smooth(samples, Options { noise: 0.5 }).noise == 0.5
+  expect smooth([1.0, 5.0, 2.0]).noise is none
 }

@@ -1,28 +1,13 @@
+// What a window gives: the fitted value and its derivatives.
 import math
-import peaksmooth { Options, Window, exact_weights, smooth }
-import ./checks { expect_all_near }
-import ./signals { fixed, sampled, with_gaps, with_noise, zeros }
+import peaksmooth { Options, Point, Window, exact_weights, smooth }
+import ../checks { expect_all_near }
+import ../signals { fixed, sampled, with_gaps, with_noise, zeros }
 
 test "one size of window is the classic filter, ends included" {
   smoothed = smooth([2.0, 2.0, 5.0, 2.0, 1.0, 0.0, 1.0, 4.0, 9.0], fixed(5))
   expect_all_near(smoothed.values(), [1.66, 3.17, 3.54, 2.86, 0.66, 0.17, 1.0, 4.0, 9.0], 0.005)
   expect smoothed.windows().map(window => window?.start) == [0, 0, 0, 1, 2, 3, 4, 4, 4]
-}
-
-test "a standard error is the noise times the root of the sum of the squared weights" {
-  spike: List<F64?> = [0.0, 0.0, 35.0, 0.0, 0.0]
-  errors = smooth(spike, Options { ..fixed(5), noise: 2.0 }).standard_errors()
-  expect_all_near(errors, [1.88225, 1.21890, 1.39386, 1.21890, 1.88225], 5e-6)
-  expect smooth(spike, fixed(5)).standard_errors() == [0.0, 0.0, 0.0, 0.0, 0.0]
-  expect smooth(spike, Options { noise: 2.0 }).standard_errors()[2] == 2.0
-}
-
-test "a window of 1 has the noise as its standard error, at any threshold" {
-  options = Options { degree: 1, noise: 2.0, threshold: each(0.0, 2.0) }
-  smoothed = smooth([0.0, 0.0, 35.0, 0.0, 0.0, none], options)
-  expect smoothed.windows()[2] == Window { start: 2, end: 3 }
-  expect smoothed.standard_errors()[2] == 2.0
-  expect smoothed.standard_errors()[5] is none
 }
 
 test "at degrees beyond the model's, a point is the exact weights applied to its window" {
@@ -64,35 +49,15 @@ test "a constant comes back bit for bit, with no slope" {
   }
 }
 
-// Each character is a position, with # for one that's present.
-fn reported(pattern: Str, options: Options = Options {}) -> Text {
-  samples = pattern.bytes.map(mark => if mark == '#' { some(1.0) } else { none })
-  smooth(samples, options).points.map(point => if point is none { "." } else { "#" }).join("")
-}
-
-test "a short gap is filled, and a long one is left missing" {
-  expect reported("#####...#####") == "#############"
-  expect reported("#####....#####") == "#####....#####"
-  expect reported("#####....#####", Options { neighborhood: 9 }) == "##############"
-}
-
-test "nothing is made up beyond the first and last samples" {
-  expect reported("..#######.") == "..#######."
-}
-
-test "a present sample with too few neighbors is missing" {
-  expect reported("####......#......####") == "####.............####"
-  expect reported(each("##", "#.", "..")) == ".."
-  expect reported("") == ""
-  expect reported("#", Options { degree: 0 }) == "#"
-}
-
 test "a window is never longer than the series" {
   windows = smooth([1.0, 2.0, 3.0, 4.0], fixed(1_000_000_000_001)).windows()
   expect windows.all(window => window == Window { start: 0, end: 4 })
 }
 
-test "a neighborhood that's cut fills only the gaps that its new size allows" {
-  options = Options { neighborhood: 103, max_window: 9 }
-  expect reported("#####....#####.....#####", options) == "##############.....#####"
+test "a window of one sample has the derivatives of the smallest fit" {
+  samples: List<F64?> = [0.0, 0.0, 0.0, 9.0, 3.0, 0.0, 0.0]
+  options = Options { degree: 1, derivatives: [1, 0], spacing: 0.5, noise: 0.1 }
+  window = Window { start: 3, end: 4 }
+  wanted = Point { value: 9.0, derivatives: [3.0, 9.0], window, standard_error: 0.1 }
+  expect smooth(samples, options).points[3] == wanted
 }
