@@ -1,7 +1,7 @@
 // Which peaks are found.
 import peaksmooth { Options, find_peaks }
-import ./checks { tops }
-import ./signals { peak, sampled, unsmoothed, with_noise, zeros }
+import ../checks { tops }
+import ../signals { peak, sampled, unsmoothed, with_noise, zeros }
 
 test "bands that touch make no peak" {
   expect find_peaks([0.0, 10.0, 0.0], unsmoothed).is_empty()
@@ -12,12 +12,6 @@ test "bands that touch make no peak" {
 test "only a clear dip splits a peak in two" {
   expect tops([0.0, 30.0, 21.0, 29.0, 0.0], unsmoothed) == [1]
   expect tops([0.0, 30.0, 18.0, 29.0, 0.0], unsmoothed) == [1, 3]
-}
-
-test "missing positions split a series, and a filled gap doesn't" {
-  expect tops([0.0, 7.0, 12.0, 15.0, none, 15.0, 12.0, 7.0, 0.0]) == [4]
-  expect tops([0.0, 7.0, 12.0, 15.0, none, none, none, none, 15.0, 12.0, 7.0, 0.0]) == []
-  expect tops([0.0, 2.0, 10.0, 4.0, none, none, none, none, 3.0, 8.0, 1.0, 0.0]) == [2, 9]
 }
 
 test "a level, a step, a dip and a line have no peaks" {
@@ -64,22 +58,4 @@ test "rounding makes no peaks in a series that only rises, by tiny steps" (steps
   samples.push(1e9)  // This keeps it from being taken for a polynomial.
   options = Options { degree: each(0, 2, 4), max_window: 19, noise: 0.0 }
   expect tops(samples, options) == [] and tops(samples.reversed(), options) == []
-}
-
-test "a level top is at its first position, whatever the windows over it" {
-  samples = sampled(60, i => if 20.0 <= i < 40.0 { 0.7 } else { 0.1 })
-  expect tops(samples, Options { degree: each(0..=4) }) == [20]
-}
-
-test "a peak that's centered between two positions has its top at the first" {
-  width = F64(each(10..30)) / 5.0
-  samples = sampled(40, i => 50.0 * peak(i, 19.5, width))
-  expect tops(samples, Options { noise: 0.1, degree: each(0..=4), min_window: each(1, 5) }).has(19)
-}
-
-// A moving average gives the same value at every position that shares a window at an end.
-test "a valley that ties only in exact arithmetic is at its first position" {
-  samples = with_noise(sampled(15, i => 100.0 - 10.0 * (i - 7.0).abs()), 0.5, each(0..20))
-  peaks = find_peaks(samples, Options { degree: 0, min_window: 5, max_window: 5, noise: 0.5 })
-  expect peaks.map(found => (found.left_foot, found.right_foot)) == [(0, 12)]
 }

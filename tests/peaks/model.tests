@@ -2,8 +2,8 @@
 // reports.
 import peaksmooth { Options, Peak, find_peaks, smooth }
 import random
-import ./checks { expect_near, measures }
-import ./signals { peak, sampled, unsmoothed, with_gaps, with_noise }
+import ../checks { expect_near, measures }
+import ../signals { peak, sampled, unsmoothed, with_gaps, with_noise }
 
 const rounding_allowance = 1e-10
 

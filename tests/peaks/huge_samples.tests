@@ -1,7 +1,7 @@
 // Huge samples, such as an instrument's overload code, mustn't affect the peaks that are far away.
 import peaksmooth { Options, Peak, find_peaks }
-import ./checks { expect_peak, only_peak }
-import ./signals { absent, with_gap, zeros }
+import ../checks { expect_peak, only_peak }
+import ../signals { absent, with_gap, zeros }
 
 fn overloaded(code: F64) -> List<F64?> {
   with_gap(zeros(10) + [some(code), some(code)] + zeros(988), 13, 18)

@@ -1,8 +1,8 @@
 // How a margin moves the feet, and what follows from that.
 import math
 import peaksmooth { Options, find_peaks }
-import ./checks { expect_peak, expect_width, feet, only_peak }
-import ./signals { on_a_slope, pair, sampled, unsmoothed, with_noise, zeros }
+import ../checks { expect_peak, expect_width, feet, only_peak }
+import ../signals { on_a_slope, pair, sampled, unsmoothed, with_noise, zeros }
 
 fn tailing() -> List<F64?> { zeros(12) + [40.0, 16.0, 8.0, 4.0, 2.0, 1.0] + zeros(12) }
 

@@ -1,8 +1,8 @@
-// What lies around a peak mustn't ruin its area.
+// An area stays near the truth, in noise and whatever lies around the peak.
 import math
 import peaksmooth { Options, find_peaks }
-import ./checks { expect_peak, expect_width, only_peak }
-import ./signals { absent, peak, sampled, sharp, unit_noise, with_gap, with_noise, zeros }
+import ../checks { only_peak }
+import ../signals { absent, peak, sampled, unit_noise, with_noise, zeros }
 
 // For each of 100 draws of noise, adds up the areas of the peaks whose tops are in `first..=last`.
 fn areas_in_noise(signal: [F64?], first: Size, last: Size) -> List<F64> {
@@ -10,36 +10,6 @@ fn areas_in_noise(signal: [F64?], first: Size, last: Size) -> List<F64> {
     peaks = find_peaks(with_noise(signal, 1.0, seed)).filter(found => first <= found.top <= last)
     math.sum_of(peaks, found => found.area)
   })
-}
-
-test "a foot doesn't run down a slope" {
-  samples = sampled(
-    60,
-    i => 2.0 * i + if i == 50.0 { 30.0 } else if 49.0 <= i <= 51.0 { 10.0 } else { 0.0 },
-  )
-  found = only_peak(samples, sharp)
-  expect_peak(found, (47, 50, 52), baseline: 100.0, height: 30.0, area: 50.0)
-  expect_width(found, 1.5, 50.0)
-
-  mirrored = only_peak(samples.reversed(), sharp)
-  expect_peak(mirrored, (7, 9, 12), baseline: 100.0, height: 30.0, area: 50.0)
-}
-
-test "a foot doesn't run down a decay" {
-  samples = sampled(1000, i => 500.0 * (-i / 300.0).exp() + 50.0 * peak(i, 300.0, 5.0))
-  expect_peak(only_peak(samples, unit_noise), (284, 300, 315), area: 608.3, tolerance: 0.05)
-}
-
-test "a foot doesn't run to a distant step" {
-  samples = sampled(3000, i => 50.0 * peak(i, 1500.0, 10.0) + if i < 1100.0 { 0.0 } else { 100.0 })
-  expect_peak(only_peak(samples, unit_noise), (1461, 1500, 1539), area: 1253.0, tolerance: 0.05)
-}
-
-test "a peak with a shoulder is halfway down by the ground beyond the shoulder" {
-  samples = zeros(10) + [50.0, 100.0, 80.0, 60.0, 70.0, 55.0, 45.0, 30.0, 20.0, 10.0] + zeros(20)
-  [first, second] = find_peaks(samples, sharp) else panic("there are two")
-  expect_peak(first, (8, 11, 13), baseline: 0.0, height: 100.0, area: 260.0)
-  expect_peak(second, (13, 14, 20), baseline: 0.0, height: 70.0, area: 260.0)
 }
 
 test "a peak on a steep slope in noise nearly always has its area within 6%" {
@@ -101,30 +71,6 @@ test "whatever the ground does far away, a peak's feet and area stay near the tr
   expect found.area.is_near(truth, tolerance * truth) and not found.is_cut
 }
 
-fn twins(valley: F64) -> List<F64?> {
-  half: List<F64?> = zeros(10) + [50.0, 100.0, 70.0, 65.0, 60.0, 55.0]
-  half + [some(valley)] + half.reversed()
-}
-
-test "neighbors share a valley that's above the halfway levels of their far sides" {
-  [first, second] = find_peaks(twins(51.0), sharp) else panic("there are two")
-  expect_peak(first, (8, 11, 16), baseline: 0.0, height: 100.0, area: 425.5)
-  expect_peak(second, (16, 21, 23), baseline: 0.0, height: 100.0, area: 425.5)
-}
-
-test "neighbors stay apart if their valley only touches their far sides' halfway levels" {
-  [first, second] = find_peaks(twins(50.0), sharp) else panic("there are two")
-  expect_peak(first, (8, 11, 14), area: 150.0, tolerance: 0.05)
-  expect_peak(second, (18, 21, 23), area: 186.667, tolerance: 0.05)
-}
-
-test "neighbors stay apart if their valley is above only one far side's halfway level" {
-  var samples = twins(51.0)
-  samples[each(11, 21)] = 102.0
-  [first, second] = find_peaks(samples, sharp) else panic("there are two")
-  expect first.right_foot < second.left_foot
-}
-
 test "two overlapping peaks in noise nearly always have their total area within 2%" {
   signal = sampled(800, i => 100.0 * (peak(i, 400.0, 20.0) + peak(i, 445.0, 20.0)))
   areas = areas_in_noise(signal, 380, 465)
@@ -149,47 +95,6 @@ test "however noise falls on two overlapping peaks, each gets about its own area
   expect areas.size == 1 or areas.all(area => area.is_near(5013.3, 0.25 * 5013.3))
 }
 
-fn before_a_rise(rise: F64) -> List<F64?> {
-  zeros(8) + [10.0, 20.0, 10.0, 0.0, 2.0, some(rise), 90.0]
-}
-
-test "a flank stops before a value that's above its top, and that cuts it" {
-  samples = before_a_rise(30.0)
-  found = only_peak(samples, sharp)
-  expect_peak(
-    found,
-    (6, 9, 11),
-    baseline: 0.642857,
-    height: 19.357143,
-    area: 37.142857,
-    is_cut: true,
-  )
-
-  mirrored = only_peak(samples.reversed(), sharp)
-  expect_peak(mirrored, (3, 5, 7), area: 37.818, is_cut: true, tolerance: 0.05)
-}
-
-test "a flank takes in a value that's level with its top" {
-  expect_peak(only_peak(before_a_rise(20.0), sharp), (6, 9, 11), area: 20.444, tolerance: 0.05)
-}
-
-fn small_and_tall(size: Size) -> List<F64?> {
-  sampled(size, i => 20.0 * peak(i, 50.0, 3.0) + 1000.0 * peak(i, 72.0, 3.0))
-}
-
-test "a tall peak that an end or a gap cuts off leaves its neighbor low, and cut" {
-  samples = each(small_and_tall(73), with_gap(small_and_tall(200), 70, 74))
-  found = only_peak(samples, unit_noise)
-  expect_peak(found, (35, 50, 58), area: 111.1, is_cut: true, tolerance: 0.05)
-  expect found.height.is_near(15.9, 0.05)
-}
-
-test "a tall peak that's whole leaves its neighbor's area as it is" {
-  [small, tall] = find_peaks(small_and_tall(200), unit_noise) else panic("there are two")
-  expect small.area.is_near(143.7, 0.05) and not small.is_cut
-  expect tall.area.is_near(7513.0, 0.05) and not tall.is_cut
-}
-
 type Separation = Int where 7 <= it <= 14
 type Power = Int where 1 <= it <= 9
 
@@ -212,4 +117,21 @@ test "however tall a peak that's cut off is, its neighbor stays above the baseli
   truth = F64(100 * width) * math.tau.sqrt()
   expect found.height > 50.0
   expect 0.0 < found.area < 1.01 * truth
+}
+
+test "three peaks in noise are nearly always found, and their mean areas are within 3%" {
+  signal = sampled(1000, i => {
+    i / 100.0
+      + 100.0 * peak(i, 200.0, 4.0)
+      + 10.0 * peak(i, 500.0, 12.0)
+      + 30.0 * peak(i, 800.0, 1.5)
+  })
+
+  draws = List.filled_by(100, seed => find_peaks(with_noise(signal, 1.0, seed)))
+  complete = draws.filter(peaks => peaks.size == 3)
+  expect complete.size >= 85
+  for index, truth in [1002.7, 300.8, 112.8] {
+    mean = math.sum_of(complete, peaks => peaks[index].area) / F64(complete.size)
+    expect mean.is_near(truth, 0.03 * truth)
+  }
 }

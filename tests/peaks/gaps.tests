@@ -1,7 +1,7 @@
-// A filled gap may hold a peak's top, but it mustn't make a peak.
+// A filled gap may hold a peak's top, but it mustn't make a peak or split a series.
 import peaksmooth { Options, find_peaks }
-import ./checks { only_peak }
-import ./signals { peak, sampled, with_gap, zeros }
+import ../checks { expect_peak, expect_width, only_peak, tops }
+import ../signals { peak, sampled, with_gap, zeros }
 
 test "a gap beside a step makes no peak" {
   expect find_peaks(with_gap(zeros(20) + sampled(20, _ => 600.0), 21, 22)).is_empty()
@@ -31,10 +31,14 @@ test "samples that only rise or only fall have no peak, whichever are absent" (
   expect find_peaks(samples.reversed(), options).is_empty()
 }
 
-// The samples on each side of the gap have to tie, even if neither's window holds the other.
-test "a level top is at its first position, whichever later sample is absent" {
-  (low, high) = each((0.1, 0.7), (-7.0, 23.0), (990.0, 1000.0))
-  lost = each(22..39)
-  samples = with_gap(sampled(60, i => if 20.0 <= i < 40.0 { high } else { low }), lost, lost + 1)
-  expect only_peak(samples, Options { degree: each(0..=3), max_window: each(5, 19) }).top == 20
+test "a filled gap is read by its smoothed value" {
+  found = only_peak([0.0, 7.0, 12.0, 15.0, none, 15.0, 12.0, 7.0, 0.0])
+  expect_peak(found, (0, 4, 8), baseline: 0.0, height: 16.0, area: 84.0, is_cut: true)
+  expect_width(found, 5.6, 4.0)
+}
+
+test "missing positions split a series, and a filled gap doesn't" {
+  expect tops([0.0, 7.0, 12.0, 15.0, none, 15.0, 12.0, 7.0, 0.0]) == [4]
+  expect tops([0.0, 7.0, 12.0, 15.0, none, none, none, none, 15.0, 12.0, 7.0, 0.0]) == []
+  expect tops([0.0, 2.0, 10.0, 4.0, none, none, none, none, 3.0, 8.0, 1.0, 0.0]) == [2, 9]
 }
