@@ -1,5 +1,5 @@
 // Input that makes no sense is refused, with a reason that says what to change.
-import peaksmooth { Options, Problem, find_peaks, smooth }
+import peaksmooth { Options, Problem, exact_weights, find_peaks, smooth }
 import ./checks { tops }
 import ./signals { unsmoothed }
 
@@ -47,4 +47,20 @@ test "a refusal's message names what to change" {
   expect "{Problem.bad_spacing}".starts_with("spacing")
   expect "{Problem.bad_threshold}".starts_with("threshold")
   expect "{Problem.bad_noise}".starts_with("noise")
+}
+
+fn refusal<T>(call: fn() -> T fails Problem) -> Text {
+  _ = call() catch problem { return "{problem}" }
+  panic("it's refused")
+}
+
+test "a refused call says why, in its own numbers" {
+  expect refusal(() => exact_weights([0, 1, 1], 2))
+    == "a fit needs more distinct offsets than its degree"
+  expect refusal(() => smooth([], Options { degree: 5, max_window: 5 }))
+    == "a window of 5 needs a degree below 5"
+  expect refusal(() => smooth([], Options { min_window: 7, max_window: 5 }))
+    == "min_window is above max_window"
+  expect refusal(() => find_peaks([-1e308, 1e308, -1e308]))
+    == "a result near position 1 is too large for an F64"
 }

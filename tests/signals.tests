@@ -20,6 +20,9 @@ pub const on_a_slope: List<F64?> = [
 // Two peaks that share a foot.
 pub const pair: List<F64?> = [3.0, 2.0, 1.0, 0.0, 10.0, 40.0, 16.0, 24.0, 10.0, 0.0, 1.0, 2.0, 3.0]
 
+// High ground to put between tops of 100. Its valley is just over halfway up to them.
+pub const saddle: List<F64?> = [70.0, 65.0, 60.0, 55.0, 51.0, 55.0, 60.0, 65.0, 70.0]
+
 pub fn sampled(size: Size, signal: fn(F64) -> F64) -> List<F64?> {
   List.filled_by(size, position => some(signal(F64(position))))
 }

@@ -88,3 +88,17 @@ test "a tall peak that's whole leaves its neighbor's area as it is" {
   expect small.area.is_near(143.7, 0.05) and not small.is_cut
   expect tall.area.is_near(7513.0, 0.05) and not tall.is_cut
 }
+
+fn tall_and_small(rise: F64) -> List<F64?> { zeros(8) + [100.0, 10.0, 20.0, 0.0, some(rise), 40.0] }
+
+test "a flank goes by its own top, and not by its group's tallest" {
+  stopped = find_peaks(tall_and_small(30.0), sharp)
+  expect stopped.size == 2
+  expect_peak(stopped[0], (5, 8, 9), baseline: 0.0, area: 105.0, is_cut: true)
+  expect_peak(stopped[1], (9, 10, 11), baseline: 0.0, area: 25.0, is_cut: true)
+
+  whole = find_peaks(tall_and_small(20.0), sharp)
+  expect whole.size == 2
+  expect_peak(whole[0], (5, 8, 9), area: 87.5)
+  expect_peak(whole[1], (9, 10, 11), area: 8.75)
+}

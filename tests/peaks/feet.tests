@@ -1,7 +1,7 @@
 // Where the feet are found, before a margin moves them.
 import peaksmooth { find_peaks }
 import ../checks { expect_peak, expect_width, feet, only_peak }
-import ../signals { peak, sampled, sharp, unit_noise, unsmoothed, zeros }
+import ../signals { peak, saddle, sampled, sharp, unit_noise, unsmoothed, zeros }
 
 test "a foot is three times as far as the first value that's halfway down, or at the valley" {
   ramp: List<F64?> = [0.0, 1.0, 2.0, 3.0, 4.0, 5.0, 6.0, 7.0]
@@ -16,11 +16,12 @@ test "the side with the higher valley is halfway down by that valley" {
   expect feet(samples.reversed(), unsmoothed) == [(1, 13)]
 }
 
+fn bump_on_a_slope() -> List<F64?> {
+  sampled(60, i => 2.0 * i + if i == 50.0 { 30.0 } else if 49.0 <= i <= 51.0 { 10.0 } else { 0.0 })
+}
+
 test "a foot doesn't run down a slope" {
-  samples = sampled(
-    60,
-    i => 2.0 * i + if i == 50.0 { 30.0 } else if 49.0 <= i <= 51.0 { 10.0 } else { 0.0 },
-  )
+  samples = bump_on_a_slope()
   found = only_peak(samples, sharp)
   expect_peak(found, (47, 50, 52), baseline: 100.0, height: 30.0, area: 50.0)
   expect_width(found, 1.5, 50.0)
@@ -68,4 +69,31 @@ test "neighbors stay apart if their valley is above only one far side's halfway 
   samples[each(11, 21)] = 102.0
   [first, second] = find_peaks(samples, sharp) else panic("there are two")
   expect first.right_foot < second.left_foot
+}
+
+// README.md warns of this.
+test "three peaks stay apart over high valleys, unless a margin joins them" {
+  samples = zeros(10) + [50.0, 100.0] + saddle + [100.0] + saddle + [100.0, 50.0] + zeros(10)
+  apart = find_peaks(samples, sharp)
+  expect apart.size == 3
+  expect_peak(apart[0], (8, 11, 14), area: 149.25)
+  expect_peak(apart[1], (18, 21, 24), area: 98.5)
+  expect_peak(apart[2], (28, 31, 33), area: 186.083, tolerance: 5e-4)
+
+  joined = find_peaks(samples, sharp, margin: 2)
+  expect joined.size == 3
+  expect_peak(joined[0], (6, 11, 16), baseline: 0.0, area: 425.5)
+  expect_peak(joined[1], (16, 21, 26), baseline: 0.0, area: 651.0)
+  expect_peak(joined[2], (26, 31, 35), baseline: 0.0, area: 425.5)
+}
+
+test "another stretch's valleys have no say in a halfway level" {
+  samples = bump_on_a_slope() + [none, -500.0, -400.0, -500.0]
+  [first, second] = find_peaks(samples, sharp) else panic("there are two")
+  expect_peak(first, (47, 50, 52), area: 50.0)
+  expect_peak(second, (61, 62, 63), baseline: -500.0, area: 100.0, is_cut: true)
+
+  [low, high] = find_peaks(samples.reversed(), sharp) else panic("there are two")
+  expect low.top == 1
+  expect_peak(high, (11, 13, 16), area: 50.0)
 }

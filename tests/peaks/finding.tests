@@ -1,7 +1,7 @@
 // Which peaks are found.
 import peaksmooth { Options, find_peaks }
-import ../checks { tops }
-import ../signals { peak, sampled, unsmoothed, with_noise, zeros }
+import ../checks { expect_peak, only_peak, tops }
+import ../signals { peak, sampled, sharp, unsmoothed, with_noise, zeros }
 
 test "bands that touch make no peak" {
   expect find_peaks([0.0, 10.0, 0.0], unsmoothed).is_empty()
@@ -58,4 +58,10 @@ test "rounding makes no peaks in a series that only rises, by tiny steps" (steps
   samples.push(1e9)  // This keeps it from being taken for a polynomial.
   options = Options { degree: each(0, 2, 4), max_window: 19, noise: 0.0 }
   expect tops(samples, options) == [] and tops(samples.reversed(), options) == []
+}
+
+// README.md warns of this.
+test "the level between two dips is a peak" {
+  found = only_peak(zeros(6) + [-20.0, 0.0, 0.0, 0.0, 0.0, -20.0] + zeros(6), sharp)
+  expect_peak(found, (6, 7, 11), baseline: -8.8, height: 8.8, area: 18.0)
 }

@@ -2,7 +2,7 @@
 import math
 import peaksmooth { Options, find_peaks }
 import ../checks { expect_peak, expect_width, feet, only_peak }
-import ../signals { on_a_slope, pair, sampled, unsmoothed, with_noise, zeros }
+import ../signals { on_a_slope, pair, saddle, sampled, sharp, unsmoothed, with_noise, zeros }
 
 fn tailing() -> List<F64?> { zeros(12) + [40.0, 16.0, 8.0, 4.0, 2.0, 1.0] + zeros(12) }
 
@@ -116,4 +116,11 @@ fn mean_area_of_tallest(margin: Size) -> F64 {
 test "a tailing peak on a rising baseline reads low, and within 1% with a margin" {
   expect mean_area_of_tallest(0) < 3450.0
   expect mean_area_of_tallest(100).is_near(4100.8, 41.0)
+}
+
+test "a valley that overlapping neighbors share stays their foot under a margin" {
+  samples = zeros(10) + [50.0, 100.0] + saddle + [100.0, 50.0] + zeros(10)
+  [first, second] = find_peaks(samples, sharp, margin: 3) else panic("there are two")
+  expect_peak(first, (5, 11, 16), area: 425.5, is_cut: true)
+  expect_peak(second, (16, 21, 26), area: 425.5, is_cut: true)
 }

@@ -1,7 +1,7 @@
 // What a window gives: the fitted value and its derivatives.
 import math
 import peaksmooth { Options, Point, Window, exact_weights, smooth }
-import ../checks { expect_all_near }
+import ../checks { expect_all_near, expect_near }
 import ../signals { fixed, sampled, with_gaps, with_noise, zeros }
 
 test "one size of window is the classic filter, ends included" {
@@ -60,4 +60,13 @@ test "a window of one sample has the derivatives of the smallest fit" {
   window = Window { start: 3, end: 4 }
   wanted = Point { value: 9.0, derivatives: [3.0, 9.0], window, standard_error: 0.1 }
   expect smooth(samples, options).points[3] == wanted
+}
+
+test "a filled position has its derivatives in the order that was asked for" {
+  options = Options { noise: 1.0, spacing: 0.25, derivatives: [2, 1] }
+  point = smooth([0.0, 1.0, none, 9.0, 16.0], options).points[2] else panic("it's filled")
+  expect_near(point.value, 4.0, 1e-12)
+  expect_near(point.standard_error, 0.97183, 5e-6)
+  expect_all_near(point.derivatives.map(x => some(x)), [32.0, 16.0], 1e-12)
+  expect point.window == Window { start: 0, end: 5 }
 }

@@ -21,6 +21,11 @@ test "weights at an end match the published tables" {
 
 test "degree 0 is a moving average" { expect "{exact_weights([7, -1, 3], 0)}" == "[1, 1, 1] / 3" }
 
+test "a repeated offset is a repeated measurement" {
+  expect "{exact_weights([0, 0, 1, 2], 1)}" == "[5, 5, 2, -1] / 11"
+  expect "{exact_weights([0, 0, 1, 2], 1, 1)}" == "[-3, -3, 1, 5] / 11"
+}
+
 test "a fit that isn't determined is refused" {
   expect exact_weights([], 0) fails :too_few_offsets
   expect exact_weights([0, 1], 2) fails :too_few_offsets
