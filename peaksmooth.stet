@@ -79,7 +79,7 @@ pub fn smooth(samples: [F64?], options: Options = Options {}) -> Smoothed fails 
   spec used_noise = options.noise else estimate_noise(samples)
   spec tolerance = Tolerance {
     noise: used_noise else 0.0,
-    sample_margin: options.threshold * (used_noise else 0.0),
+    sample_reach: options.threshold * (used_noise else 0.0),
     rounding_scale: rounding.scale(Series.new(samples), options.degree),
   }
 

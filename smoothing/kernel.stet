@@ -14,8 +14,8 @@ pub data Tolerance {
   // The noise's standard deviation.
   noise: F64,
 
-  // Half the width of one sample's confidence interval.
-  sample_margin: F64,
+  // How far one sample's confidence interval reaches on each side.
+  sample_reach: F64,
 
   // Every sample is taken to be rounded as coarsely as one of this size. If it's zero, each is
   // rounded by its own size.
@@ -73,35 +73,35 @@ fn rounded(exact: Fractions, order: Size) -> Kernel {
 pub fn apply_all(
   kernels: [Kernel],
   values: [F64],
-  baseline: F64,
+  origin: F64,
   tolerance: Tolerance,
 ) -> List<Estimate> {
-  kernels.map(kernel => kernel.apply(values, baseline, tolerance))
+  kernels.map(kernel => kernel.apply(values, origin, tolerance))
 }
 
-// `baseline` should be one of the values.
-pub fn Kernel.apply(self, values: [F64], baseline: F64, tolerance: Tolerance) -> Estimate {
+// `origin` is subtracted from each value for precision, and should be one of them.
+pub fn Kernel.apply(self, values: [F64], origin: F64, tolerance: Tolerance) -> Estimate {
   // The rounded weights don't quite sum to one or zero, so they're applied to the distances from
-  // the baseline. Otherwise a large offset would leak into the result.
-  change = math.sum_of_pairs(@weights, values, (weight, sample) => weight * (sample - baseline))
-  value = if @order > 0 { change } else { baseline + change }
+  // the origin. Otherwise a large offset would leak into the result.
+  change = math.sum_of_pairs(@weights, values, (weight, sample) => weight * (sample - origin))
+  value = if @order > 0 { change } else { origin + change }
 
   // Without this, the windows over a series with no noise would disagree in their last bits.
   rounding = if tolerance.rounding_scale > 0.0 {
     2.0 * rounding_error * tolerance.rounding_scale * @max_gain
   } else {
     math.sum_of_pairs(@weights, values, (weight, sample) => {
-      weight.abs() * (rounding_error * sample.abs() + rounding_error * baseline.abs())
+      weight.abs() * (rounding_error * sample.abs() + rounding_error * origin.abs())
     })
   }
 
   // Each derivative is one more chance for noise alone to stop a window, so its interval is wider.
   widening = 1.0 + F64(@order) / 4.0
-  margin = tolerance.sample_margin * (widening * @gain) + @underflow + rounding
+  reach = tolerance.sample_reach * (widening * @gain) + @underflow + rounding
   Estimate {
     value,
-    low: value - margin,
-    high: value + margin,
+    low: value - reach,
+    high: value + reach,
     standard_error: tolerance.noise * @gain,
     rounding: @underflow + rounding,
   }

@@ -43,7 +43,7 @@ fn derivative_vanishes(
 
   // Everything is halved, so that the distance between two samples can't overflow.
   values = List.filled_by(count, index => series.values[start + index * stride] / 2.0)
-  tolerance = Tolerance { noise: 0.0, sample_margin: 0.0, rounding_scale: largest / 2.0 }
+  tolerance = Tolerance { noise: 0.0, sample_reach: 0.0, rounding_scale: largest / 2.0 }
 
   var pattern = List<Int>(), kernels = List<Kernel>()
   for last in order..count {

@@ -100,11 +100,11 @@ pub spec fn Site.estimates(self, size: Int) -> [Estimate] {
   start = window_start(@samples, @position, size)
   end = window_end(@samples, @position, size)
   offsets = present_offsets(@samples, start, end, @position)
-  baseline = present_values(@samples, @position, @samples.size).first() else return []
+  origin = present_values(@samples, @position, @samples.size).first() else return []
   orders = [0] + @options.derivatives
   if orders.size > Size.max_items() { return [] }
   kernels = kernel.derive(offsets, @options.degree, orders)
-  kernel.apply_all(kernels, present_values(@samples, start, end), baseline, @tolerance)
+  kernel.apply_all(kernels, present_values(@samples, start, end), origin, @tolerance)
 }
 
 // What `grow` accepts, starting from the first size that can be fitted, ends where the rule says.

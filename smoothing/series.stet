@@ -57,6 +57,14 @@ spec fn is_index(positions: [Size], ranks: [Size], samples: [F64?]) -> Bool {
 // The number of positions, whether or not their samples are present.
 pub fn Series.size(self) -> Size { @ranks.size - 1 }
 
+pub fn Series.has_sample(self, position: Size) -> Bool {
+  require position < @size()
+
+  claim result == is_present(@samples, position)
+
+  @count(position, position + 1) > 0
+}
+
 pub fn Series.values_in(self, window: Window) -> [F64] {
   require window.end <= @size()
 

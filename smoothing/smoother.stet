@@ -51,7 +51,7 @@ pub fn Smoother.new(take series: Series, take options: Options, noise: F64) -> S
   stencils = sizes.map(size => Stencil.new(size, series.size(), options.degree, orders))
   tolerance = Tolerance {
     noise,
-    sample_margin: options.threshold * noise,
+    sample_reach: options.threshold * noise,
     rounding_scale: rounding.scale(series, options.degree),
   }
 
@@ -122,7 +122,7 @@ fn Smoother.outcome(self, take point: Point, fit_rounding: F64, position: Size) 
 fn Smoother.own_sample(self, position: Size) -> Estimate? {
   claim identical(result, @site(position).own_sample())
 
-  if @options.min_window > 1 or not @series.supports(position, 1, 0) { return none }
+  if @options.min_window > 1 or not @series.has_sample(position) { return none }
   kernel.of_sample(@series.next_value(position), @tolerance)
 }
 
@@ -169,8 +169,8 @@ fn Smoother.trial(self, step: Size, position: Size) -> Trial {
 
 fn Smoother.apply(self, kernels: [Kernel], window: Window, position: Size) -> Trial {
   values = @series.values_in(window)
-  baseline = @series.next_value(position)
-  Trial { window, estimates: kernel.apply_all(kernels, values, baseline, @tolerance) }
+  origin = @series.next_value(position)
+  Trial { window, estimates: kernel.apply_all(kernels, values, origin, @tolerance) }
 }
 
 // Divides once for each order, since a power of the spacing may be out of range when the result

@@ -135,10 +135,10 @@ fn model(samples: [F64?], position: Int, rules: Rules, noise: F64) -> Answer? {
         variance += (weight * noise).powi(2)
       }
 
-      margin =
+      reach =
         rules.threshold * [1.0, 1.25, 1.5, 1.75, 2.0][order] * variance.sqrt() + rounding_allowance
-      lows[index] = max(lows[index], estimate - margin)
-      highs[index] = min(highs[index], estimate + margin)
+      lows[index] = max(lows[index], estimate - reach)
+      highs[index] = min(highs[index], estimate + reach)
       estimates.push(estimate)
     }
 
