@@ -17,8 +17,8 @@ import ./smoothing/growth { is_ladder }
 import ./smoothing/kernel { Tolerance }
 import ./smoothing/noise
 import ./smoothing/options as settings
+import ./smoothing/polynomial
 import ./smoothing/presence { all_finite, is_reportable, present_count }
-import ./smoothing/rounding
 import ./smoothing/rule { Site }
 import ./smoothing/series { Series }
 import ./smoothing/smoother { Smoother }
@@ -80,7 +80,7 @@ pub fn smooth(samples: [F64?], options: Options = Options {}) -> Smoothed fails 
   spec tolerance = Tolerance {
     noise: used_noise else 0.0,
     sample_reach: options.threshold * (used_noise else 0.0),
-    rounding_scale: rounding.scale(Series.new(samples), options.degree),
+    precision: polynomial.precision(Series.new(samples), options.degree),
   }
 
   claim if succeeds {

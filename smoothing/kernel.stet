@@ -9,6 +9,14 @@ const rounding_error = 4.0 * F64.epsilon()
 // The most that a rounding loses among the tiniest floats, where its error isn't relative.
 const smallest_float = F64.from_bits(1)
 
+// How finely the samples are taken to be rounded.
+//
+// A sample is usually rounded in proportion to its own size. But a polynomial's terms cancel near
+// its roots, so that `0.1 * i - 15.0` is as far off beside zero as it is at its ends. Each of its
+// samples is as coarse as the largest. Allowing that much in every series would let one huge sample
+// flatten all the small peaks.
+pub type Precision = own_size | as_coarse_as(F64)
+
 // How far off the samples may be.
 pub data Tolerance {
   // The noise's standard deviation.
@@ -16,10 +24,7 @@ pub data Tolerance {
 
   // How far one sample's confidence interval reaches on each side.
   sample_reach: F64,
-
-  // Every sample is taken to be rounded as coarsely as one of this size. If it's zero, each is
-  // rounded by its own size.
-  rounding_scale: F64,
+  precision: Precision,
 }
 
 // Noise in the samples comes out multiplied by `gain`, and no error by more than `max_gain`.
@@ -87,10 +92,9 @@ pub fn Kernel.apply(self, values: [F64], origin: F64, tolerance: Tolerance) -> E
   value = if @order > 0 { change } else { origin + change }
 
   // Without this, the windows over a series with no noise would disagree in their last bits.
-  rounding = if tolerance.rounding_scale > 0.0 {
-    2.0 * rounding_error * tolerance.rounding_scale * @max_gain
-  } else {
-    math.sum_of_pairs(@weights, values, (weight, sample) => {
+  rounding = match tolerance.precision {
+    :as_coarse_as(largest) => 2.0 * rounding_error * largest * @max_gain
+    :own_size => math.sum_of_pairs(@weights, values, (weight, sample) => {
       weight.abs() * (rounding_error * sample.abs() + rounding_error * origin.abs())
     })
   }

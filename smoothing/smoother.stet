@@ -2,8 +2,8 @@
 import ./growth { Estimate, Trial }
 import ./kernel { Kernel, Tolerance }
 import ./options { Options }
+import ./polynomial
 import ./presence { full_window_has_every_offset, is_reportable, window_end, window_start }
-import ./rounding
 import ./rule { Site, divided, growth_stops_at }
 import ./series { Series }
 import ./window as windows { Window }
@@ -52,7 +52,7 @@ pub fn Smoother.new(take series: Series, take options: Options, noise: F64) -> S
   tolerance = Tolerance {
     noise,
     sample_reach: options.threshold * noise,
-    rounding_scale: rounding.scale(series, options.degree),
+    precision: polynomial.precision(series, options.degree),
   }
 
   Smoother { series, options, orders, stencils, tolerance }
