@@ -40,8 +40,8 @@ pub type Smoothed {
   pub readonly noise: F64?,
   orders: List<Size>,
 
-  // How far off rounding may have left each value, or zero where there's none.
-  roundings: List<F64>,
+  // How far each position's band reaches for rounding, or zero where it's missing.
+  band_allowances: List<F64>,
 }
 
 // Smooths a series, in which none stands for an absent sample.
@@ -111,7 +111,7 @@ pub fn smooth(samples: [F64?], options: Options = Options {}) -> Smoothed fails 
   series = Series.new(samples)
   deviation = options.noise else noise.estimate(series)
   fitter = Smoother.new(series, options, deviation else 0.0)
-  var points = List<Point?>(), roundings = List.filled(samples.size, 0.0)
+  var points = List<Point?>(), band_allowances = List.filled(samples.size, 0.0)
   prove fitter.sizes() == sizes
   prove identical(fitter.tolerance, tolerance)
   for position in 0..samples.size {
@@ -121,11 +121,11 @@ pub fn smooth(samples: [F64?], options: Options = Options {}) -> Smoothed fails 
     }
 
     if not outcome.point.is_finite() { fail :overflow(position) }
-    roundings[position] = outcome.rounding
+    band_allowances[position] = outcome.band_allowance
     points.push(outcome.point)
   }
 
-  Smoothed { points, noise: deviation, orders: options.derivatives, roundings }
+  Smoothed { points, noise: deviation, orders: options.derivatives, band_allowances }
 }
 
 // Returns the smoothed series.
@@ -306,7 +306,7 @@ fn Smoothed.extents(self, profile: Profile, significance: F64) -> List<Extent> {
 }
 
 fn Smoothed.bands(self, samples: [F64?], significance: F64) -> List<Band?> {
-  band.around_each(samples, @points, @roundings, significance)
+  band.around_each(samples, @points, @band_allowances, significance)
 }
 
 // Estimates the standard deviation of the noise, which is taken to be independent from sample to

@@ -8,13 +8,13 @@ pub data Band { low: F64, high: F64 } where low <= high
 pub fn Band.is_clearly_above(self, other: Band) -> Bool { @low > other.high }
 
 // A smoothed value, and how far its band reaches for noise and for rounding.
-type Level { value: F64, spread: F64, rounding: F64 }
+type Level { value: F64, spread: F64, allowance: F64 }
 
-// Returns a band for each point, given how far off rounding may have left its value.
+// Returns a band for each point, given how far each has to reach for rounding.
 pub fn around_each(
   samples: [F64?],
   points: [Point?],
-  roundings: [F64],
+  allowances: [F64],
   significance: F64,
 ) -> List<Band?> {
   claim result.size == points.size
@@ -35,7 +35,7 @@ pub fn around_each(
     }
 
     spread = significance * point.standard_error
-    own = Level { value: point.value, spread, rounding: roundings[position] }
+    own = Level { value: point.value, spread, allowance: allowances[position] }
 
     // The search passes over gaps, so the sample before this one is its neighbor there.
     nearby = stretch_indexes.last_items(position - min(point.window.start, last_sample))
@@ -43,7 +43,7 @@ pub fn around_each(
     if index == levels.size { levels.push(own) }
 
     // A level keeps its smallest allowance, so that a huge one doesn't spread along the series.
-    levels[index].rounding = min(levels[index].rounding, own.rounding)
+    levels[index].allowance = min(levels[index].allowance, own.allowance)
     indexes.push(index)
     stretch_indexes.push(index)
     if samples[position] is not none { last_sample = position }
@@ -54,11 +54,11 @@ pub fn around_each(
 
 // The smaller allowance decides, or a huge one would tie with anything.
 fn Level.ties_with(self, other: Level) -> Bool {
-  @value.is_near(other.value, min(@rounding, other.rounding))
+  @value.is_near(other.value, min(@allowance, other.allowance))
     and @spread.is_near(other.spread, 4.0 * F64.epsilon() * @spread)
 }
 
 fn Level.band(self) -> Band {
-  reach = @spread + @rounding
+  reach = @spread + @allowance
   Band { low: @value - reach, high: @value + reach }
 }

@@ -2,11 +2,11 @@
 //
 // A larger window has less noise, and so a narrower interval, but it may reach a feature that the
 // polynomial can't follow. That shows when its interval leaves those of the smaller windows.
+import ./rounding { Allowance }
 import ./window { Window }
 
-// An estimate and its confidence interval. `rounding` is how much of the interval's reach is an
-// allowance for rounding.
-pub data Estimate { value: F64, low: F64, high: F64, standard_error: F64, rounding: F64 }
+// An estimate and its confidence interval, which includes the allowance for rounding.
+pub data Estimate { value: F64, low: F64, high: F64, standard_error: F64, allowance: Allowance }
 
 // What one window gives, for the value and for each derivative.
 pub data Trial { window: Window, estimates: List<Estimate> }

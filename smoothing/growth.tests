@@ -10,7 +10,7 @@ test "sizes end at the first that covers the series" {
 }
 
 fn interval(low: F64, high: F64) -> Estimate {
-  Estimate { value: (low + high) / 2.0, low, high, standard_error: 0.0, rounding: 0.0 }
+  Estimate { value: (low + high) / 2.0, low, high, standard_error: 0.0, allowance: Allowance {} }
 }
 
 fn trial(intervals: [(F64, F64)]) -> Trial {

@@ -2,20 +2,7 @@
 import math
 import ../exact/fit { Fit, Fractions }
 import ./growth { Estimate }
-
-// Covers the relative rounding errors of a sample, of its weight and of their sum.
-const rounding_error = 4.0 * F64.epsilon()
-
-// The most that a rounding loses among the tiniest floats, where its error isn't relative.
-const smallest_float = F64.from_bits(1)
-
-// How finely the samples are taken to be rounded.
-//
-// A sample is usually rounded in proportion to its own size. But a polynomial's terms cancel near
-// its roots, so that `0.1 * i - 15.0` is as far off beside zero as it is at its ends. Each of its
-// samples is as coarse as the largest. Allowing that much in every series would let one huge sample
-// flatten all the small peaks.
-pub type Precision = own_size | as_coarse_as(F64)
+import ./rounding { Precision, Sensitivity }
 
 // How far off the samples may be.
 pub data Tolerance {
@@ -27,17 +14,10 @@ pub data Tolerance {
   precision: Precision,
 }
 
-// Noise in the samples comes out multiplied by `gain`, and no error by more than `max_gain`.
-// `underflow` covers what's lost among the tiniest floats. `order` is the derivative's, or 0.
-pub type Kernel { weights: List<F64>, gain: F64, max_gain: F64, underflow: F64, order: Size }
+// Noise in the samples comes out multiplied by `gain`. `order` is the derivative's, or 0.
+pub type Kernel { weights: List<F64>, gain: F64, sensitivity: Sensitivity, order: Size }
 
-const identity = Kernel {
-  weights: [1.0],
-  gain: 1.0,
-  max_gain: 1.0,
-  underflow: 2.0 * smallest_float,
-  order: 0,
-}
+const identity = Kernel { weights: [1.0], gain: 1.0, sensitivity: Sensitivity.new([1.0]), order: 0 }
 
 // Returns what a window of one sample gives. At any degree, that's the sample itself.
 pub fn of_sample(sample: F64, tolerance: Tolerance) -> Estimate {
@@ -70,9 +50,7 @@ fn rounded(exact: Fractions, order: Size) -> Kernel {
 
   weights = exact.numerators.map(numerator => numerator.divide_to_float(exact.denominator))
   gain = math.dot(weights, weights).sqrt()
-  max_gain = math.sum_of(weights, weight => weight.abs())
-  underflow = (max_gain + F64(weights.size)) * smallest_float
-  Kernel { weights, gain, max_gain, underflow, order }
+  Kernel { weights, gain, sensitivity: Sensitivity.new(weights), order }
 }
 
 pub fn apply_all(
@@ -91,22 +69,15 @@ pub fn Kernel.apply(self, values: [F64], origin: F64, tolerance: Tolerance) -> E
   change = math.sum_of_pairs(@weights, values, (weight, sample) => weight * (sample - origin))
   value = if @order > 0 { change } else { origin + change }
 
-  // Without this, the windows over a series with no noise would disagree in their last bits.
-  rounding = match tolerance.precision {
-    :as_coarse_as(largest) => 2.0 * rounding_error * largest * @max_gain
-    :own_size => math.sum_of_pairs(@weights, values, (weight, sample) => {
-      weight.abs() * (rounding_error * sample.abs() + rounding_error * origin.abs())
-    })
-  }
-
   // Each derivative is one more chance for noise alone to stop a window, so its interval is wider.
   widening = 1.0 + F64(@order) / 4.0
-  reach = tolerance.sample_reach * (widening * @gain) + @underflow + rounding
+  allowance = rounding.of_estimate(@weights, @sensitivity, values, origin, tolerance.precision)
+  reach = allowance.added_to(tolerance.sample_reach * (widening * @gain))
   Estimate {
     value,
     low: value - reach,
     high: value + reach,
     standard_error: tolerance.noise * @gain,
-    rounding: @underflow + rounding,
+    allowance,
   }
 }

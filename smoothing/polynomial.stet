@@ -2,7 +2,8 @@
 //
 // It is if the next derivative above its degree vanishes. This is a spot check, since it only looks
 // at some runs of samples, so a series that's very nearly a polynomial may pass it.
-import ./kernel { Kernel, Precision, Tolerance }
+import ./kernel { Kernel, Tolerance }
+import ./rounding { Precision }
 import ./series { Series }
 
 // Some of the present samples, by their indexes: `count` of them from `first` on, a stride apart.

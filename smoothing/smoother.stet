@@ -4,6 +4,7 @@ import ./kernel { Kernel, Tolerance }
 import ./options { Options }
 import ./polynomial
 import ./presence { full_window_has_every_offset, is_reportable, window_end, window_start }
+import ./rounding { Allowance }
 import ./rule { Site, divided, growth_stops_at }
 import ./series { Series }
 import ./window as windows { Window }
@@ -16,8 +17,8 @@ pub fn Point.is_finite(self) -> Bool {
   @value.is_finite() and @standard_error.is_finite() and @derivatives.all(x => x.is_finite())
 }
 
-// A point, and how far off rounding may have left its value.
-pub data Outcome { point: Point, rounding: F64 }
+// A point, and how far its band has to reach for rounding.
+pub data Outcome { point: Point, band_allowance: F64 }
 
 pub type Smoother {
   pub readonly series: Series,
@@ -93,7 +94,7 @@ pub fn Smoother.point(self, position: Size) -> Outcome? {
     point = Point { value, derivatives, window, standard_error: @tolerance.noise }
     prove @site(position).stops_at_sample(@sizes(), first)
     prove @site(position).is_the_sample(point, @sizes()[first])
-    return @outcome(point, 0.0, position)
+    return @outcome(point, Allowance {}, position)
   }
 
   proof growth_stops_at(@site(position), @sizes(), first, accepted)
@@ -107,14 +108,14 @@ pub fn Smoother.point(self, position: Size) -> Outcome? {
   }
 
   prove @site(position).is_read_from(point, @sizes()[first + accepted.size - 1])
-  @outcome(point, fit.rounding, position)
+  @outcome(point, fit.allowance, position)
 }
 
-// A window may move a value from its sample by the allowances of both. Covering twice that keeps
-// ripples of that size from being taken for peaks.
-fn Smoother.outcome(self, take point: Point, fit_rounding: F64, position: Size) -> Outcome {
+// `fit` is the allowance of the estimate that gave the value. It's zero if no fit did. Where the
+// sample is absent, the next one stands in for it.
+fn Smoother.outcome(self, take point: Point, fit: Allowance, position: Size) -> Outcome {
   sample = kernel.of_sample(@series.next_value(position), @tolerance)
-  Outcome { point, rounding: 2.0 * (fit_rounding + sample.rounding) }
+  Outcome { point, band_allowance: rounding.of_band(fit, sample.allowance) }
 }
 
 // Returns what the window of size 1 gives, if that size is allowed and the sample is present. The
