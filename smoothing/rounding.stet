@@ -9,8 +9,7 @@
 // 2. Each estimate gets an `Allowance`, for what its weights can make of those errors. That widens
 //    its interval, so that windows which agree in exact arithmetic still do. See `of_estimate`.
 // 3. Each point gets a larger allowance for its band, from those of its window and its sample. See
-//    `of_band`. Positions that differ by less than that tie, and share a band in the search for
-//    peaks.
+//    `of_band`. Positions that differ by less than that tie, as peaks/ties.stet describes.
 import math
 
 // Covers the relative rounding errors of a sample, of its weight and of their sum.
