@@ -5,12 +5,12 @@ pub module
 
 import ./exact/fit { derivative_at_zero, response }
 import ./exact/weights
-import ./peaks/band { Band }
+import ./peaks/band
 import ./peaks/baseline
-import ./peaks/feet { Extent }
+import ./peaks/feet
 import ./peaks/measure
 import ./peaks/profile { Profile }
-import ./peaks/rule as peak_rule { rests_on_samples, sample_stands_out, stands_out }
+import ./peaks/rule as peak_rule { miss_nothing, rests_on_samples, stands_out }
 import ./peaks/search
 import ./problem
 import ./smoothing/growth { is_ladder }
@@ -165,12 +165,12 @@ pub fn find_peaks(
 
   // Each top is strictly between its feet, with no missing position between them, and two peaks
   // share at most a foot.
-  spec smoothing = smooth(samples, options)
+  spec smoothed = smooth(samples, options)
   claim if succeeds {
     every peak in result {
       peak.left_foot < peak.top < peak.right_foot < samples.size
         and every position in peak.left_foot..=peak.right_foot {
-          smoothing.points[position] is not none
+          smoothed.points[position] is not none
         }
     }
   }
@@ -182,7 +182,7 @@ pub fn find_peaks(
   // Each top is clearly above a valley on each side, which its foot passes by at most the margin.
   // Filled values alone never make a peak: the valleys have samples, and a sample at the top or
   // beside its gap is clearly above them too.
-  spec bands = smoothing.bands(samples, significance)
+  spec bands = band.around_each(smoothed.profile(samples), significance)
   claim if succeeds {
     every peak in result {
       any before in 0..=peak.left_foot + margin {
@@ -197,19 +197,11 @@ pub fn find_peaks(
   // Wherever a position is clearly above an earlier and a later one of its stretch, and all three
   // have samples, a top lies between those two.
   claim if succeeds {
-    every before in 0..samples.size {
-      every middle in 0..samples.size {
-        every after in 0..samples.size {
-          if sample_stands_out(bands, samples, before, middle, after) {
-            any peak in result { before < peak.top < after }
-          }
-        }
-      }
-    }
+    miss_nothing(result.map(peak => peak.top), bands, samples, 0, samples.size)
   }
 
   // The margin has no say in where the tops and feet are found. It only moves the feet afterward.
-  spec found = smoothing.extents(Profile { samples, values: smoothing.values() }, significance)
+  spec found = feet.find(smoothed.profile(samples), significance)
   claim if succeeds {
     result.size == found.size and every i, peak in result {
       peak.top == found[i].top
@@ -232,12 +224,10 @@ pub fn find_peaks(
     }
   }
 
-  smoothed = smooth(samples, options)
+  profile = smooth(samples, options).profile(samples)
   if not settings.is_magnitude(significance) { fail :bad_significance }
 
-  values = smoothed.values()
-  profile = Profile { samples, values }
-  extents = feet.widened(smoothed.extents(profile, significance), margin)
+  extents = feet.widened(feet.find(profile, significance), margin)
   baselines = baseline.under_each(profile, extents)
   peaks = List.filled_by(
     extents.size,
@@ -289,24 +279,8 @@ pub proof fn margin_only_moves_feet(
   }
 }
 
-// Returns each peak's top, and its feet before a margin moves them.
-fn Smoothed.extents(self, profile: Profile, significance: F64) -> List<Extent> {
-  spec bands = @bands(profile.samples, significance)
-  claim every before in 0..bands.size {
-    every middle in 0..bands.size {
-      every after in 0..bands.size {
-        if sample_stands_out(bands, profile.samples, before, middle, after) {
-          any extent in result { before < extent.top < after }
-        }
-      }
-    }
-  }
-
-  feet.of_each(profile, search.summits(@bands(profile.samples, significance), profile.samples))
-}
-
-fn Smoothed.bands(self, samples: [F64?], significance: F64) -> List<Band?> {
-  band.around_each(samples, @points, @band_allowances, significance)
+fn Smoothed.profile(self, samples: [F64?]) -> Profile {
+  Profile { samples, points: @points, band_allowances: @band_allowances }
 }
 
 // Estimates the standard deviation of the noise, which is taken to be independent from sample to

@@ -1,5 +1,6 @@
 // How far each peak reaches.
 import ../smoothing/window { Window }
+import ./band
 import ./profile { Profile }
 import ./search { Summit }
 
@@ -21,8 +22,12 @@ pub spec fn are_apart(extents: [Extent]) -> Bool {
     }
 }
 
-// Returns each summit's top, and its feet before a margin moves them.
-pub fn of_each(profile: Profile, summits: [Summit]) -> List<Extent> {
+// Returns each peak's top, and its feet before a margin moves them.
+pub fn find(profile: Profile, significance: F64) -> List<Extent> {
+  of_each(profile, search.summits(band.around_each(profile, significance), profile.samples))
+}
+
+fn of_each(profile: Profile, summits: [Summit]) -> List<Extent> {
   require every summit in summits { summit.left_valley < summit.top < summit.right_valley }
 
   claim result.size == summits.size

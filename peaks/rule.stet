@@ -66,3 +66,23 @@ pub spec fn rests_on_samples(
       and is_at_or_beside(samples, top, middle)
   }
 }
+
+// Whether no peak is missed: wherever a sample stands out from one in `start..end` and a later one,
+// a top lies between those two.
+pub spec fn miss_nothing(
+  tops: [Size],
+  bands: [Band?],
+  samples: [F64?],
+  start: Int,
+  end: Int,
+) -> Bool {
+  every before in start..end {
+    every middle in 0..bands.size {
+      every after in 0..bands.size {
+        if sample_stands_out(bands, samples, before, middle, after) {
+          any top in tops { before < top < after }
+        }
+      }
+    }
+  }
+}

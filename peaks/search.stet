@@ -4,8 +4,8 @@ import ../smoothing/presence { is_present }
 import ../smoothing/window { Window }
 import ./band { Band }
 import ./rule {
-  is_above, is_at_or_beside, is_stretch, is_unbroken, rests_on_samples, sample_stands_out,
-  stands_out,
+  is_above, is_at_or_beside, is_stretch, is_unbroken, miss_nothing, rests_on_samples,
+  sample_stands_out, stands_out,
 }
 
 // A confirmed top, the valleys on each side of it, and the stretch that they're in.
@@ -28,35 +28,19 @@ pub spec fn are_sound(summits: [Summit], bands: [Band?], samples: [F64?]) -> Boo
     }
 }
 
-// Whether there's a top wherever a sample stands out from one in `start..end` and a later one.
-pub spec fn miss_nothing(
-  summits: [Summit],
-  bands: [Band?],
-  samples: [F64?],
-  start: Int,
-  end: Int,
-) -> Bool {
-  every before in start..end {
-    every middle in 0..bands.size {
-      every after in 0..bands.size {
-        if sample_stands_out(bands, samples, before, middle, after) {
-          any summit in summits { before < summit.top < after }
-        }
-      }
-    }
-  }
-}
+pub spec fn tops(summits: [Summit]) -> [Size] { summits.map(summit => summit.top) }
 
 // Returns the summits in order of position.
 pub fn summits(bands: [Band?], samples: [F64?]) -> List<Summit> {
   claim are_sound(result, bands, samples)
-  claim miss_nothing(result, bands, samples, 0, bands.size)
+  claim miss_nothing(tops(result), bands, samples, 0, bands.size)
 
   var found = List<Summit>(), start = 0
   while start < bands.size {
     invariant are_sound(found, bands, samples)
       and every summit in found { summit.stretch.end < start }
     invariant start == 0 or start > bands.size or bands[start - 1] is none
+    invariant miss_nothing(tops(found), bands, samples, 0, start)
 
     end = stretch_end(bands, start)
     if start < end {
@@ -85,7 +69,7 @@ fn summits_in(bands: [Band?], samples: [F64?], stretch: Window) -> List<Summit> 
 
   claim are_sound(result, bands, samples)
   claim every summit in result { summit.stretch == stretch }
-  claim miss_nothing(result, bands, samples, stretch.start, stretch.end)
+  claim miss_nothing(tops(result), bands, samples, stretch.start, stretch.end)
 
   var found = List<Summit>()
   skipped =
@@ -100,7 +84,7 @@ fn summits_in(bands: [Band?], samples: [F64?], stretch: Window) -> List<Summit> 
     invariant left.end == stretch.end
       or (is_present(samples, left.end) and is_above(bands, left.end, left.at))
     invariant never_rises(bands, samples, last_top, left.end)
-    invariant miss_nothing(found, bands, samples, stretch.start, last_top)
+    invariant miss_nothing(tops(found), bands, samples, stretch.start, last_top)
 
     top = next_top(bands, samples, left.end, stretch.end)
     if top.end == stretch.end { break }  // Nothing confirms it.
