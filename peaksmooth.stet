@@ -3,6 +3,8 @@
 
 pub module
 
+part margin_proofs
+
 import ./exact/fit { derivative_at_zero, response }
 import ./exact/weights
 import ./peaks/band
@@ -10,8 +12,8 @@ import ./peaks/baseline
 import ./peaks/feet
 import ./peaks/measure
 import ./peaks/profile { Profile }
-import ./peaks/rule as peak_rule { miss_nothing, rests_on_samples, stands_out }
-import ./peaks/search
+import ./peaks/promises { all_stand_out, are_finite, are_in_order, are_unbroken, are_widened_from }
+import ./peaks/rule as peak_rule { miss_nothing }
 import ./problem
 import ./smoothing/growth { is_ladder }
 import ./smoothing/kernel { Tolerance }
@@ -143,6 +145,11 @@ pub fn Smoothed.derivative(self, order: Size) -> List<F64?> {
   @points.map(point => point.map(present => present.derivatives[index]))
 }
 
+// `samples` has to be the series that was smoothed.
+fn Smoothed.profile(self, samples: [F64?]) -> Profile {
+  Profile { samples, points: @points, band_allowances: @band_allowances }
+}
+
 // Smooths a series, and returns its peaks in order of position. A peak has to stand out on both
 // sides by `significance` standard errors of its top, plus as many of its valley. To take in a
 // tail, each foot then moves outward by `margin` positions, but not past a missing position, the
@@ -163,66 +170,24 @@ pub fn find_peaks(
     }
   }
 
-  // Each top is strictly between its feet, with no missing position between them, and two peaks
-  // share at most a foot.
+  // No area counts twice, and every measure is finite.
   spec smoothed = smooth(samples, options)
   claim if succeeds {
-    every peak in result {
-      peak.left_foot < peak.top < peak.right_foot < samples.size
-        and every position in peak.left_foot..=peak.right_foot {
-          smoothed.points[position] is not none
-        }
-    }
+    are_unbroken(result, smoothed.points) and are_in_order(result)
   }
 
-  claim if succeeds {
-    every i in 1..result.size { result[i - 1].right_foot <= result[i].left_foot }
-  }
+  claim if succeeds { are_finite(result) }
 
-  // Each top is clearly above a valley on each side, which its foot passes by at most the margin.
-  // Filled values alone never make a peak: the valleys have samples, and a sample at the top or
-  // beside its gap is clearly above them too.
+  // Every peak stands out, and not by filled values alone. No peak is missed.
   spec bands = band.around_each(smoothed.profile(samples), significance)
-  claim if succeeds {
-    every peak in result {
-      any before in 0..=peak.left_foot + margin {
-        any after in peak.right_foot - margin..samples.size {
-          stands_out(bands, before, peak.top, after)
-            and rests_on_samples(bands, samples, before, peak.top, after)
-        }
-      }
-    }
-  }
-
-  // Wherever a position is clearly above an earlier and a later one of its stretch, and all three
-  // have samples, a top lies between those two.
+  claim if succeeds { all_stand_out(result, bands, samples, margin) }
   claim if succeeds {
     miss_nothing(result.map(peak => peak.top), bands, samples, 0, samples.size)
   }
 
   // The margin has no say in where the tops and feet are found. It only moves the feet afterward.
   spec found = feet.find(smoothed.profile(samples), significance)
-  claim if succeeds {
-    result.size == found.size and every i, peak in result {
-      peak.top == found[i].top
-        and peak.left_foot == max(found[i].left_foot - margin, feet.leftmost(found, i))
-        and peak.right_foot == min(found[i].right_foot + margin, feet.rightmost(found, i))
-    }
-  }
-
-  claim if succeeds {
-    every peak in result {
-      every x in [
-        peak.baseline,
-        peak.height,
-        peak.area,
-        peak.width else 0.0,
-        peak.center else 0.0,
-      ] {
-        x.is_finite()
-      }
-    }
-  }
+  claim if succeeds { are_widened_from(result, found, margin) }
 
   profile = smooth(samples, options).profile(samples)
   if not settings.is_magnitude(significance) { fail :bad_significance }
@@ -236,51 +201,6 @@ pub fn find_peaks(
 
   prove every i, extent in found { peaks[i].top == extent.top }
   peaks
-}
-
-// Compares the peaks that two margins give.
-pub proof fn margin_only_moves_feet(
-  samples: [F64?],
-  options: Options,
-  significance: F64,
-  smaller: Size,
-  larger: Size,
-) {
-  require smaller <= larger
-  require find_peaks(samples, options, significance, smaller) succeeds
-  require find_peaks(samples, options, significance, larger) succeeds
-
-  spec narrow = find_peaks(samples, options, significance, smaller)
-  spec wide = find_peaks(samples, options, significance, larger)
-
-  // The same peaks are found, with the same tops.
-  claim wide.size == narrow.size and every i, peak in wide { peak.top == narrow[i].top }
-
-  // No foot comes nearer to its top, or moves out by more than the margin grew.
-  claim every i, peak in wide {
-    0 <= narrow[i].left_foot - peak.left_foot <= larger - smaller
-      and 0 <= peak.right_foot - narrow[i].right_foot <= larger - smaller
-  }
-
-  // It moves by all of that, unless it's at its stretch's end or at its neighbor's foot.
-  spec points = smooth(samples, options).points
-  claim every i, peak in wide {
-    narrow[i].left_foot - peak.left_foot == larger - smaller
-      or peak.left_foot == 0
-      or points[peak.left_foot - 1] is none
-      or (i > 0 and wide[i - 1].right_foot == peak.left_foot)
-  }
-
-  claim every i, peak in wide {
-    peak.right_foot - narrow[i].right_foot == larger - smaller
-      or peak.right_foot == samples.size - 1
-      or points[peak.right_foot + 1] is none
-      or (i + 1 < wide.size and wide[i + 1].left_foot == peak.right_foot)
-  }
-}
-
-fn Smoothed.profile(self, samples: [F64?]) -> Profile {
-  Profile { samples, points: @points, band_allowances: @band_allowances }
 }
 
 // Estimates the standard deviation of the noise, which is taken to be independent from sample to

@@ -131,12 +131,7 @@ pub fn widened(extents: [Extent], margin: Size) -> List<Extent> {
   claim every i, moved in result {
     moved.top == extents[i].top
       and moved.stretch == extents[i].stretch
-      and 0 <= extents[i].left_foot - moved.left_foot <= margin
-      and 0 <= moved.right_foot - extents[i].right_foot <= margin
-  }
-
-  claim every i, moved in result {
-    moved.left_foot == max(extents[i].left_foot - margin, leftmost(extents, i))
+      and moved.left_foot == max(extents[i].left_foot - margin, leftmost(extents, i))
       and moved.right_foot == min(extents[i].right_foot + margin, rightmost(extents, i))
   }
 
