@@ -1,6 +1,7 @@
 // The straight line under each group of peaks.
 import ./feet { Extent }
 import ./profile { Profile }
+import ./side { Side }
 
 // The mean position and mean reading beside a group. It's cut if its stretch's end, or ground
 // that's higher than its top, shortened it.
@@ -15,8 +16,8 @@ pub fn under_each(profile: Profile, extents: [Extent]) -> List<Baseline> {
     if extents.get(last + 1)?.left_foot == extent.right_foot { continue }
 
     baselines.grow_to(last + 1, Baseline {
-      left: left_flank(profile, extents[first], extents.get(first - 1)?.right_foot),
-      right: right_flank(profile, extent, extents.get(last + 1)?.left_foot),
+      left: flank(profile, extents, first, :left),
+      right: flank(profile, extents, last, :right),
     })
 
     first = last + 1
@@ -25,28 +26,25 @@ pub fn under_each(profile: Profile, extents: [Extent]) -> List<Baseline> {
   baselines
 }
 
-// `other_foot` is the nearest one on that side. If it's in another stretch, it has no effect.
-fn left_flank(profile: Profile, extent: Extent, other_foot: Size?) -> Flank {
-  reach = extent.left_foot - (extent.top - extent.left_foot)
-  wanted = if other_foot is some(foot) { max(reach, foot) } else { reach }
-  first = flank_end(profile, extent.top, extent.left_foot, max(wanted, extent.stretch.start))
-  Flank.new(profile, first, extent.left_foot, first != wanted)
-}
+// Returns the flank on one side of a peak. It runs outward from the foot, as far as that is from
+// the top, but not past the next peak's foot. If that's in another stretch, it has no effect.
+fn flank(profile: Profile, extents: [Extent], i: Size, side: Side) -> Flank {
+  Extent { stretch, top, .. } = extents[i]
+  foot = extents[i].foot(side)
+  var wanted = side.distance(top, foot)
+  if extents.get(side.step(i)) is some(neighbor) {
+    wanted = min(wanted, side.distance(foot, neighbor.foot(side.opposite())))
+  }
 
-fn right_flank(profile: Profile, extent: Extent, other_foot: Size?) -> Flank {
-  reach = extent.right_foot + (extent.right_foot - extent.top)
-  wanted = if other_foot is some(foot) { min(reach, foot) } else { reach }
-  last = flank_end(profile, extent.top, extent.right_foot, min(wanted, extent.stretch.end - 1))
-  Flank.new(profile, extent.right_foot, last, last != wanted)
-}
+  // It stops at its stretch's end, and before a value that's above the top's. That's no baseline,
+  // and may be a peak that's cut off, which has no foot to stop at.
+  limit = min(wanted, side.distance(foot, side.choose(stretch.start, stretch.end - 1)))
+  ceiling = profile.value(top)
+  var steps = 0
+  while steps < limit and profile.value(side.step(foot, steps + 1)) <= ceiling { steps += 1 }
 
-// Goes from a foot to `limit`, but stops before a value that's above the top's. That's no baseline,
-// and may be a peak that's cut off, which has no foot to stop at.
-fn flank_end(profile: Profile, top: Size, foot: Size, limit: Size) -> Size {
-  (ceiling, direction) = (profile.value(top), (limit - foot).sign())
-  var end = foot
-  while end != limit and profile.value(end + direction) <= ceiling { end += direction }
-  end
+  end = side.step(foot, steps)
+  Flank.new(profile, min(foot, end), max(foot, end), steps < wanted)
 }
 
 fn Flank.new(profile: Profile, first: Size, last: Size, is_cut: Bool) -> Flank {

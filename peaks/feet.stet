@@ -3,12 +3,15 @@ import ../smoothing/window { Window }
 import ./band
 import ./profile { Profile }
 import ./search { Summit }
+import ./side { Side }
 
 // A foot is this many times as far from its top as the first value that's halfway down.
 const foot_reach = 3
 
 // A top, its feet, and the stretch that they're in.
 pub data Extent { stretch: Window, left_foot: Size, top: Size, right_foot: Size }
+
+pub fn Extent.foot(self, side: Side) -> Size { side.choose(@left_foot, @right_foot) }
 
 // Whether each top is strictly between its feet, in its stretch, and neighbors share at most a
 // foot.
@@ -39,70 +42,78 @@ fn of_each(profile: Profile, summits: [Summit]) -> List<Extent> {
   }
 
   levels = halfway_levels(profile, summits)
-  List.filled_by(summits.size, i => {
-    Summit { stretch, left_valley, top, right_valley } = summits[i]
-    left_foot = if i > 0 and overlaps_next(profile, summits, levels, i - 1) {
-      left_valley
-    } else {
-      foot(profile, top, left_valley, levels[i].left)
-    }
-
-    right_foot = if i + 1 < summits.size and overlaps_next(profile, summits, levels, i) {
-      right_valley
-    } else {
-      foot(profile, top, right_valley, levels[i].right)
-    }
-
-    Extent { stretch, left_foot, top, right_foot }
+  List.filled_by(summits.size, i => Extent {
+    stretch: summits[i].stretch,
+    left_foot: foot(profile, summits, levels, i, :left),
+    top: summits[i].top,
+    right_foot: foot(profile, summits, levels, i, :right),
   })
 }
 
-// Whether a peak and the next have a valley between them that's too high to be the baseline.
-fn overlaps_next(profile: Profile, summits: [Summit], levels: [Sides], i: Size) -> Bool {
-  valley = summits[i].right_valley
-  valley == summits[i + 1].left_valley
-    and profile.value(valley) > max(levels[i].left, levels[i + 1].right)
+fn foot(profile: Profile, summits: [Summit], levels: [Levels], i: Size, side: Side) -> Size {
+  (top, valley) = (summits[i].top, summits[i].valley(side))
+  if shares_valley(profile, summits, levels, i, side) { return valley }
+
+  (distance, halfway) = (side.distance(top, valley), levels[i].on(side))
+  var steps = 1
+  while steps < distance and profile.value(side.step(top, steps)) > halfway { steps += 1 }
+  side.step(top, min(foot_reach * steps, distance))
+}
+
+// Whether a peak and its neighbor on this side have a valley between them that's too high to be the
+// baseline. It is if it's above the halfway levels of both their far sides.
+fn shares_valley(
+  profile: Profile,
+  summits: [Summit],
+  levels: [Levels],
+  i: Size,
+  side: Side,
+) -> Bool {
+  (valley, neighbor) = (summits[i].valley(side), side.step(i))
+  0 <= neighbor < summits.size
+    and summits[neighbor].valley(side.opposite()) == valley
+    and profile.value(valley) > max(levels[i].on(side.opposite()), levels[neighbor].on(side))
 }
 
 // A smoothed value for each side of a top.
-data Sides { left: F64, right: F64 }
+data Levels { left: F64, right: F64 }
+
+fn Levels.on(self, side: Side) -> F64 { side.choose(@left, @right) }
 
 // A side is halfway down to its valley, but no lower than the stretch's valleys go on the other
 // side. A fall beyond that is the baseline's, and not the peak's.
-fn halfway_levels(profile: Profile, summits: [Summit]) -> List<Sides> {
+fn halfway_levels(profile: Profile, summits: [Summit]) -> List<Levels> {
   valleys = summits.map(summit => {
-    Sides { left: profile.value(summit.left_valley), right: profile.value(summit.right_valley) }
+    Levels { left: profile.value(summit.left_valley), right: profile.value(summit.right_valley) }
   })
 
-  var lowest = copy valleys
-  for i in 1..summits.size {
-    if summits[i - 1].stretch == summits[i].stretch {
-      lowest[i].left = min(lowest[i].left, lowest[i - 1].left)
-    }
-  }
-
-  for i in reverse 1..summits.size {
-    if summits[i - 1].stretch == summits[i].stretch {
-      lowest[i - 1].right = min(lowest[i - 1].right, lowest[i].right)
-    }
-  }
-
+  lowest_on_left = lowest_valleys(summits, valleys, :left)
+  lowest_on_right = lowest_valleys(summits, valleys, :right)
   List.filled_by(summits.size, i => {
     // Each is halved first, since their sum could overflow.
     half_top = profile.value(summits[i].top) / 2.0
-    Sides {
-      left: half_top + max(valleys[i].left, lowest[i].right) / 2.0,
-      right: half_top + max(valleys[i].right, lowest[i].left) / 2.0,
+    Levels {
+      left: half_top + max(valleys[i].left, lowest_on_right[i]) / 2.0,
+      right: half_top + max(valleys[i].right, lowest_on_left[i]) / 2.0,
     }
   })
 }
 
-fn foot(profile: Profile, top: Size, valley: Size, halfway: F64) -> Size {
-  (direction, distance) = (if valley < top { -1 } else { 1 }, (valley - top).abs())
+// Returns, for each summit, the lowest of all its stretch's valleys on this side of its top.
+fn lowest_valleys(summits: [Summit], valleys: [Levels], side: Side) -> List<F64> {
+  var lowest = valleys.map(levels => levels.on(side))
 
-  var steps = 1
-  while steps < distance and profile.value(top + direction * steps) > halfway { steps += 1 }
-  top + direction * min(foot_reach * steps, distance)
+  // Working inward from that side, each summit's neighbor already has the lowest of all beyond it.
+  outermost = side.choose(0, summits.size - 1)
+  for steps in 1..summits.size {
+    i = side.opposite().step(outermost, steps)
+    neighbor = side.step(i)
+    if summits[neighbor].stretch == summits[i].stretch {
+      lowest[i] = min(lowest[i], lowest[neighbor])
+    }
+  }
+
+  lowest
 }
 
 // The furthest that a margin may take a peak's left foot.

@@ -3,6 +3,7 @@ import ../problem { Problem }
 import ./baseline { Baseline }
 import ./feet { Extent }
 import ./profile { Profile }
+import ./side { Side }
 
 pub data Peak {
   // These are positions, whatever the spacing.
@@ -39,8 +40,8 @@ pub fn peak(profile: Profile, extent: Extent, baseline: Baseline, spacing: F64) 
   }
 
   height = excess(profile, baseline, extent.top)
-  left = crossing(profile, baseline, extent.top, extent.left_foot)
-  right = crossing(profile, baseline, extent.top, extent.right_foot)
+  left = crossing(profile, baseline, extent, :left)
+  right = crossing(profile, baseline, extent, :right)
 
   var width: F64? = none, center: F64? = none
   if left is some(before) and right is some(after) {
@@ -77,15 +78,17 @@ fn excess(profile: Profile, baseline: Baseline, position: Size) -> F64 {
   profile.value(position) - baseline.at(position)
 }
 
-// Returns how far from the top, toward this foot, the smoothed values cross half the height.
-fn crossing(profile: Profile, baseline: Baseline, top: Size, foot: Size) -> F64? fails Problem {
+// Returns how far from the top the smoothed values cross half the height, on this side.
+fn crossing(profile: Profile, baseline: Baseline, extent: Extent, side: Side) -> F64?
+    fails Problem {
+  top = extent.top
   height = excess(profile, baseline, top)
   if height <= 0.0 { return none }
 
-  (half, direction) = (height / 2.0, if foot < top { -1 } else { 1 })
+  half = height / 2.0
   var inner = height
-  for steps in 1..=(foot - top).abs() {
-    outer = excess(profile, baseline, top + direction * steps)
+  for steps in 1..=side.distance(top, extent.foot(side)) {
+    outer = excess(profile, baseline, side.step(top, steps))
     if outer <= half {
       // An infinite drop would give a finite crossing, in the wrong place.
       drop = inner - outer

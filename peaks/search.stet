@@ -7,9 +7,12 @@ import ./rule {
   is_above, is_at_or_beside, is_stretch, is_unbroken, miss_nothing, rests_on_samples,
   sample_stands_out, stands_out,
 }
+import ./side { Side }
 
 // A confirmed top, the valleys on each side of it, and the stretch that they're in.
 pub data Summit { stretch: Window, left_valley: Size, top: Size, right_valley: Size }
+
+pub fn Summit.valley(self, side: Side) -> Size { side.choose(@left_valley, @right_valley) }
 
 // Whether each top is clearly above its two valleys, which are in its stretch, and neighbors share
 // at most a valley.
