@@ -114,6 +114,7 @@ pub fn smooth(samples: [F64?], options: Options = Options {}) -> Smoothed fails 
   deviation = options.noise else noise.estimate(series)
   fitter = Smoother.new(series, options, deviation else 0.0)
   var points = List<Point?>(), band_allowances = List.filled(samples.size, 0.0)
+  points.reserve(samples.size)
   prove fitter.sizes() == sizes
   prove identical(fitter.tolerance, tolerance)
   for position in 0..samples.size {

@@ -9,9 +9,10 @@ import ./band { Band }
 // A band whose edges aren't settled yet, since a later tie may lower its allowance for rounding.
 pub data Draft { value: F64, noise_reach: F64, allowance: F64 }
 
-// The smaller allowance decides, or a huge one would tie with anything.
+// Both allowances have to cover the difference, or a huge one would tie with anything.
 fn Draft.ties_with(self, other: Draft) -> Bool {
-  @value.is_near(other.value, min(@allowance, other.allowance))
+  @value.is_near(other.value, @allowance)
+    and @value.is_near(other.value, other.allowance)
     and @noise_reach.is_near(other.noise_reach, 4.0 * F64.epsilon() * @noise_reach)
 }
 
@@ -37,8 +38,8 @@ pub fn Ties.new() -> Ties { Ties { drafts: [], indexes: [] } }
 
 // Adds the stretch's next position, which may tie with one of the last `nearby`.
 pub fn Ties.add(edit self, own: Draft, nearby: Size) {
-  if @indexes.last_items(nearby).first_where(index => own.ties_with(@drafts[index]))
-      is some(index) {
+  tie = @indexes.last_items(nearby).first_where(index => own.ties_with(@drafts[index]))
+  if tie is some(index) {
     @drafts[index].share_with(own)
     @indexes.push(index)
   } else {
