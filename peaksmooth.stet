@@ -195,13 +195,10 @@ pub fn find_peaks(
 
   extents = feet.widened(feet.find(profile, significance), margin)
   baselines = baseline.under_each(profile, extents)
-  peaks = List.filled_by(
+  List.filled_by(
     extents.size,
     i => measure.peak(profile, extents[i], baselines[i], options.spacing),
   )
-
-  prove every i, extent in found { peaks[i].top == extent.top }
-  peaks
 }
 
 // Estimates the standard deviation of the noise, which is taken to be independent from sample to

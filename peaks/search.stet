@@ -81,6 +81,8 @@ fn summits_in(bands: [Band?], samples: [F64?], stretch: Window) -> List<Summit> 
   spec var last_top: Int = stretch.start
   while left.end < stretch.end {
     invariant stretch.start <= last_top <= left.at < left.end <= stretch.end
+
+    // The next summit starts no earlier than those so far end, which keeps them in order.
     invariant every summit in found { summit.stretch == stretch and summit.right_valley <= left.at }
 
     // Between two tops the bands first never rise and then never fall, so nothing stands out there.
